@@ -1,0 +1,18 @@
+# Notes
+
+## Open questions about the spec
+- SPEC.md doesn't describe the console, so its screen, registers, bus timing and list format were
+  chosen here. README.md gives them. Is there a real console that they should match?
+- "Every pixel that depends on it" is read exactly: a pixel depends on the color register of the ink
+  that it shows, and not on the other fifteen. A list woven that way is right only for the artwork
+  that it was woven for, so a list can also be woven for any artwork, with narrower windows.
+- SPEC.md doesn't say which effect gives way when they don't all fit. Here, the later one does.
+
+## Rules that must always hold
+1. Every pixel shows what the accepted effects asked for, and where none asked, what the game's base
+   registers give. No write lands early, late or not at all.
+2. No two writes share a bus slot, and none takes the slot of a memory fetch.
+3. An effect is either shown whole, or left out whole and reported by name and screen line.
+4. If there's any way to fit all the effects, none is left out.
+5. Running a list never allocates, crashes or hangs, whatever the list holds.
+6. A list that's saved and loaded again is the same list.
