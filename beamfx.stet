@@ -4,15 +4,32 @@
 pub module
 
 import ./src/bus
-
-pub type Pixel = bus.Pixel
-
-pub type Slot = bus.Slot
-
-pub type Line = bus.Line
+import ./src/instructions
+import ./src/video
 
 // The screen's size in pixels.
 pub const width = bus.width
 pub const height = bus.height
 
+pub type Line = bus.Line
+pub type Pixel = bus.Pixel
 pub type Position = bus.Position
+pub type Slot = bus.Slot
+
+pub type Ink = video.Ink
+pub type Offset = video.Offset
+pub type Register = video.Register
+pub type Rgb = video.Rgb
+pub type Setting = video.Setting
+pub type View = video.View
+
+pub type BadList = instructions.BadList
+pub type Instruction = instructions.Instruction
+
+// Turns any distance, even a negative one, into a value for a scroll register.
+pub fn wrap_offset(distance: Int) -> Offset { video.wrap_offset(distance) }
+
+// Stores a list in four bytes for each instruction.
+pub fn encode(list: [Instruction]) -> List<u8> { instructions.encode(list) }
+
+pub fn decode(bytes: [u8]) -> List<Instruction> fails BadList { instructions.decode(bytes) }
