@@ -5,6 +5,7 @@ pub module
 
 import ./src/bus
 import ./src/instructions
+import ./src/processor
 import ./src/video
 
 // The screen's size in pixels.
@@ -25,6 +26,7 @@ pub type View = video.View
 
 pub type BadList = instructions.BadList
 pub type Instruction = instructions.Instruction
+pub type Write = processor.Write
 
 // Turns any distance, even a negative one, into a value for a scroll register.
 pub fn wrap_offset(distance: Int) -> Offset { video.wrap_offset(distance) }
@@ -33,3 +35,6 @@ pub fn wrap_offset(distance: Int) -> Offset { video.wrap_offset(distance) }
 pub fn encode(list: [Instruction]) -> List<u8> { instructions.encode(list) }
 
 pub fn decode(bytes: [u8]) -> List<Instruction> fails BadList { instructions.decode(bytes) }
+
+// Lists the writes that a list makes in one frame, each with its bus slot.
+pub fn timeline(list: [Instruction]) -> List<Write> { processor.timeline(list) }
