@@ -3,6 +3,7 @@
 
 pub module
 
+import ./src/beam
 import ./src/bus
 import ./src/instructions
 import ./src/processor
@@ -20,11 +21,14 @@ pub type Slot = bus.Slot
 pub type Ink = video.Ink
 pub type Offset = video.Offset
 pub type Register = video.Register
+pub type Registers = video.Registers
 pub type Rgb = video.Rgb
 pub type Setting = video.Setting
+pub type Sheet = video.Sheet
 pub type View = video.View
 
 pub type BadList = instructions.BadList
+pub type Beam = beam.Beam
 pub type Instruction = instructions.Instruction
 pub type Write = processor.Write
 

@@ -5,6 +5,8 @@
 
 must not panic
 
+import ./bus { Edge, Pixel }
+
 pub const ink_count = 16
 pub const view_count = 2
 pub const sheet_size = 512
@@ -64,4 +66,74 @@ pub fn Setting.of(register: Register, value: u32) -> Setting? {
   } else {
     :view(try View.of(value))
   }
+}
+
+pub data Registers {
+  colors: [Rgb; ink_count] = [0; ink_count],
+  scroll_x: [Offset; view_count] = [0; view_count],
+  scroll_y: [Offset; view_count] = [0; view_count],
+  view: View = 0,
+}
+
+pub fn Registers.get(self, register: Register) -> Setting {
+  claim result.register() == register
+
+  if register < first_scroll_x {
+    :color(u8(register), @colors[register])
+  } else if register < first_scroll_y {
+    :scroll_x(u8(register - first_scroll_x), @scroll_x[register - first_scroll_x])
+  } else if register < view_register {
+    :scroll_y(u8(register - first_scroll_y), @scroll_y[register - first_scroll_y])
+  } else {
+    :view(@view)
+  }
+}
+
+pub fn Registers.set(edit self, setting: Setting) {
+  claim every register: Register {
+    @get(register)
+      == if register == setting.register() { setting } else { (old self).get(register) }
+  }
+
+  match setting {
+    :color(ink, rgb) => @colors[ink] = rgb
+    :scroll_x(view, offset) => @scroll_x[view] = offset
+    :scroll_y(view, offset) => @scroll_y[view] = offset
+    :view(view) => @view = view
+  }
+}
+
+// The artwork in video memory: 512 by 512 inks.
+pub type Sheet { inks: List<Ink> } where inks.size == sheet_size * sheet_size
+
+// Makes a sheet that's all ink 0.
+pub fn Sheet.new() -> Sheet { Sheet { inks: List.filled(sheet_size * sheet_size, Ink(0)) } }
+
+// Makes a sheet from the ink for each column and row.
+pub fn Sheet.painted_by(ink_at: fn(Int, Int) -> Ink) -> Sheet {
+  Sheet {
+    inks: List.filled_by(sheet_size * sheet_size, i => ink_at(i % sheet_size, i / sheet_size)),
+  }
+}
+
+pub fn Sheet.get(self, x: Int, y: Int) -> Ink { @inks[index_of(x, y)] }
+
+pub fn Sheet.set(edit self, x: Int, y: Int, ink: Ink) { @inks[index_of(x, y)] = ink }
+
+fn index_of(x: Int, y: Int) -> Size {
+  y.floor_mod(sheet_size) * sheet_size + x.floor_mod(sheet_size)
+}
+
+// Returns the inks that the registers put at the pixels from start to end. It stops short at the
+// right edge of the screen or of the sheet, so call it again for the rest.
+internal fn Sheet.inks_shown(self, registers: Registers, start: Pixel, end: Edge) -> [Ink] {
+  from self
+  require start < end
+  claim 1 <= result.size <= end - start
+
+  x = start % bus.width
+  column = (x + registers.scroll_x[registers.view]) % sheet_size
+  row = (start / bus.width + registers.scroll_y[registers.view]) % sheet_size
+  first = row * sheet_size + column
+  @inks[first..first + min(end - start, min(bus.width - x, sheet_size - column))]
 }
