@@ -1,0 +1,36 @@
+// What a game asks for: registers that hold certain values across parts of the picture.
+
+import ./bus
+import ./video { Setting }
+
+// The pixels in the columns `left..right` of the lines `top..bottom`. A side that's left out is the
+// screen's. An area may reach past the screen, so that an effect can slide out of sight.
+pub data Area { left: Int = 0, top: Int = 0, right: Int = bus.width, bottom: Int = bus.height }
+
+pub fn Area.has(self, x: Int, y: Int) -> Bool { @left <= x < @right and @top <= y < @bottom }
+
+// Returns the part that's on the screen, if there is any.
+pub fn Area.on_screen(self) -> Area? {
+  claim every x in 0..bus.width {
+    every y in 0..bus.height { @has(x, y) == (result is some(part) and part.has(x, y)) }
+  }
+
+  part = Area {
+    left: max(@left, 0),
+    top: max(@top, 0),
+    right: min(@right, bus.width),
+    bottom: min(@bottom, bus.height),
+  }
+
+  if part.left < part.right and part.top < part.bottom { part } else { none }
+}
+
+pub data Hold { setting: Setting, area: Area }
+
+// An effect is shown whole or not at all.
+pub data Effect { name: Text, holds: List<Hold> = [] }
+
+// Asks for a register to have a value throughout an area.
+pub fn Effect.hold(edit self, setting: Setting, area: Area = Area {}) {
+  @holds.push(Hold { setting, area })
+}

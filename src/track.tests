@@ -1,0 +1,56 @@
+import ./effect { Area, Hold }
+
+fn spans_of(holds: [Hold]) -> List<Span> {
+  spans_by_register([Effect { name: "test", holds: copy holds }])[0]
+}
+
+fn color_in(rgb: video.Rgb, area: Area) -> Hold { Hold { setting: :color(0, rgb), area } }
+
+fn outline(track: Track) -> List<(Int, Int, Int)> {
+  var found = List<(Int, Int, Int)>()
+  track.each_span(:color(0, 9), span => found.push((span.setting.value(), span.start, span.end)))
+  found
+}
+
+test "whole lines are one span, and the base fills the rest" {
+  track = Track {}.merged(spans_of([color_in(1, Area { top: 1, bottom: 3 })]))
+  expect outline(track) == [(9, 0, 320), (1, 320, 960), (9, 960, 76_800)]
+}
+
+test "only what's on the screen is asked for" {
+  far = Area { left: Int.min_value(), top: 239, right: 8, bottom: Int.max_value() }
+  expect spans_of([color_in(1, far)])
+    == [Span { setting: :color(0, 1), start: 76_480, end: 76_488 }]
+  expect spans_of([color_in(1, Area { top: 240, bottom: 300 })]).is_empty()
+  expect spans_of([color_in(1, Area { left: 9, right: 3 })]).is_empty()
+}
+
+// A value, and a start and a length within the first line.
+data Stroke { is_red: Bool, start: u8, length: u8 } where length < 20
+
+fn spans_for(strokes: [Stroke]) -> List<Span> {
+  spans_of(strokes.map(stroke => {
+    area = Area { left: stroke.start, right: Int(stroke.start) + stroke.length, bottom: 1 }
+    color_in(u32(Int(stroke.is_red)), area)
+  }))
+}
+
+fn values_asked(spans: [Span], pixel: Int) -> Set<u32> {
+  Set.of(spans.filter(span => span.start <= pixel < span.end).map(span => span.setting.value()))
+}
+
+test "a merge keeps what's asked, or finds the first clash" (first: [Stroke], second: [Stroke]) {
+  track = Track {}.merged(spans_for(first)) catch _ { return }
+  all = spans_for(first) + spans_for(second)
+  merged = track.merged(spans_for(second)) catch clash {
+    expect values_asked(all, clash.pixel).size == 2
+    for pixel in 0..clash.pixel { expect values_asked(all, pixel).size < 2 }
+    return
+  }
+
+  for pixel in 0..320 {
+    expect values_asked(merged.spans, pixel) == values_asked(all, pixel)
+  }
+
+  for i in 1..merged.spans.size { expect merged.spans[i - 1].end <= merged.spans[i].start }
+}
