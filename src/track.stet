@@ -7,7 +7,9 @@ import ./video { Setting }
 pub data Span { setting: Setting, start: Pixel, end: Edge } where start < end
 
 // The spans are in order, and don't overlap.
-pub type Track { pub readonly spans: List<Span> = [] }
+pub type Track { spans: List<Span> }
+
+pub fn Track.new() -> Track { Track { spans: [] } }
 
 // The first pixel at which a register is asked for two different values.
 pub data Clash { pixel: Pixel }
@@ -41,7 +43,7 @@ pub fn spans_by_register(effects: [Effect]) -> List<List<Span>> {
 // Returns a track that has the new spans too. Spans may overlap if they agree.
 pub fn Track.merged(self, take added: List<Span>) -> Track fails Clash {
   added.sort_by_int(span => span.start)
-  var merged = Track {}, next = 0
+  var merged = Track(), next = 0
   for span in added {
     while next < @spans.size and @spans[next].start <= span.start {
       merged.append(@spans[next])

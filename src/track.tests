@@ -13,7 +13,7 @@ fn outline(track: Track) -> List<(Int, Int, Int)> {
 }
 
 test "whole lines are one span, and the base fills the rest" {
-  track = Track {}.merged(spans_of([color_in(1, Area { top: 1, bottom: 3 })]))
+  track = Track().merged(spans_of([color_in(1, Area { top: 1, bottom: 3 })]))
   expect outline(track) == [(9, 0, 320), (1, 320, 960), (9, 960, 76_800)]
 }
 
@@ -40,7 +40,7 @@ fn values_asked(spans: [Span], pixel: Int) -> Set<u32> {
 }
 
 test "a merge keeps what's asked, or finds the first clash" (first: [Stroke], second: [Stroke]) {
-  track = Track {}.merged(spans_for(first)) catch _ { return }
+  track = Track().merged(spans_for(first)) catch _ { return }
   all = spans_for(first) + spans_for(second)
   merged = track.merged(spans_for(second)) catch clash {
     expect values_asked(all, clash.pixel).size == 2
