@@ -5,9 +5,11 @@ pub module
 
 import ./src/beam
 import ./src/bus
+import ./src/effect
 import ./src/instructions
 import ./src/processor
 import ./src/video
+import ./src/weaver
 
 // The screen's size in pixels.
 pub const width = bus.width
@@ -31,6 +33,37 @@ pub type BadList = instructions.BadList
 pub type Beam = beam.Beam
 pub type Instruction = instructions.Instruction
 pub type Write = processor.Write
+
+pub type Area = effect.Area
+pub type Effect = effect.Effect
+pub type Hold = effect.Hold
+pub type Misfit = weaver.Misfit
+pub type Reason = weaver.Reason
+pub type Woven = weaver.Woven
+
+pub data DoesNotFit { misfits: List<Misfit> }
+
+pub DoesNotFit is Shown {
+  fn text(self) -> Text { @misfits.map(misfit => misfit.text()).join("; ") }
+}
+
+// Weaves the effects into one list, or fails if they don't all fit. Wherever no effect holds a
+// register, it has its value in `base`.
+//
+// With no sheet, the list is right for any artwork. With one, a color can also be changed wherever
+// its ink isn't shown, so more effects fit, but the list has to be woven again if the sheet
+// changes.
+pub fn weave(effects: [Effect], base: Registers, sheet: read Sheet? = none) -> List<Instruction>
+    fails DoesNotFit {
+  Woven { list, misfits } = weave_what_fits(effects, base, sheet)
+  if not misfits.is_empty() { fail DoesNotFit { misfits } }
+  list
+}
+
+// Like `weave`, but carries on without the effects that don't fit. Earlier ones have priority.
+pub fn weave_what_fits(effects: [Effect], base: Registers, sheet: read Sheet? = none) -> Woven {
+  weaver.weave_what_fits(effects, base, sheet)
+}
 
 // Turns any distance, even a negative one, into a value for a scroll register.
 pub fn wrap_offset(distance: Int) -> Offset { video.wrap_offset(distance) }

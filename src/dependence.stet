@@ -6,16 +6,13 @@
 import ./bus { Edge, Pixel, TurnCount }
 import ./schedule { Job }
 import ./track { Span, Track }
-import ./video { Register, Registers, Setting, Sheet }
+import ./video { Registers, Setting, Sheet }
 
 // Each pixel has a mark, which is its view times 16, plus its ink if that's known.
 const ink_bits: u8 = 0x0f
 const view_bit: u8 = 0x10
 
 pub type Dependence { marks: List<u8>, knows_inks: Bool }
-
-// Whether a change to this register can change what pixels depend on.
-pub fn moves_the_picture(register: Register) -> Bool { register >= video.first_scroll_x }
 
 pub fn Dependence.new(tracks: [Frozen<Track>], base: Registers, sheet: read Sheet?) -> Dependence {
   var changes = List<Span>()

@@ -1,7 +1,7 @@
 import ./effect { Area, Effect }
 
 // Returns the windows of the writes to one register, when the effect is the only one.
-fn windows(effect: Effect, register: Register, sheet: read Sheet?) -> List<(Int, Int)> {
+fn windows(effect: Effect, register: video.Register, sheet: read Sheet?) -> List<(Int, Int)> {
   base = Registers {}
   tracks = track.spans_by_register([effect]).map(spans => Frozen.of(Track().merged(spans)))
   jobs = Dependence(tracks, base, sheet).jobs(tracks[register], base.get(register))

@@ -1,7 +1,7 @@
 // What a game asks for: registers that hold certain values across parts of the picture.
 
 import ./bus
-import ./video { Setting }
+import ./video { Register, Setting }
 
 // The pixels in the columns `left..right` of the lines `top..bottom`. A side that's left out is the
 // screen's. An area may reach past the screen, so that an effect can slide out of sight.
@@ -33,4 +33,9 @@ pub data Effect { name: Text, holds: List<Hold> = [] }
 // Asks for a register to have a value throughout an area.
 pub fn Effect.hold(edit self, setting: Setting, area: Area = Area {}) {
   @holds.push(Hold { setting, area })
+}
+
+internal fn Effect.asks_for(self, register: Register, pixel: bus.Pixel) -> Bool {
+  (x, y) = (pixel % bus.width, pixel / bus.width)
+  @holds.any(hold => hold.setting.register() == register and hold.area.has(x, y))
 }

@@ -1,0 +1,99 @@
+const red: Rgb = 0xff0000
+const blue: Rgb = 0x0000ff
+
+fn holding(name: Str, settings: [Setting], area: Area) -> Effect {
+  Effect { name, holds: settings.map(setting => Hold { setting, area }) }
+}
+
+// Changes the first `count` colors.
+fn recoloring(name: Str, count: Size, area: Area) -> Effect {
+  holding(name, List.filled_by(count, ink => Setting.color(u8(ink), red)), area)
+}
+
+fn misfits_of(effects: [Effect], sheet: read Sheet? = none) -> List<(Text, Int, Reason)> {
+  weave_what_fits(effects, Registers {}, sheet).misfits.map(m => (m.name, m.line, m.reason))
+}
+
+test "a band is three moves, and the rest of the screen keeps its color" {
+  band = holding("band", [:color(0, red)], Area { top: 100, bottom: 110 })
+  list = weave([band], Registers { colors: [blue; 16] }, Sheet())
+  expect list.size == 8  // The view and its scroll position are set too, and there are two waits.
+
+  var console = Beam()
+  for pixel, rgb in console.run(list, Sheet()) {
+    expect rgb == if 100 <= pixel / width < 110 { red } else { blue }
+  }
+}
+
+test "with no effects, the list sets the base registers that are used" {
+  expect weave([], Registers {}).size == 19
+  expect weave([], Registers {}, Sheet()).size == 4
+}
+
+test "thirteen registers can change between two lines, and fourteen can't" {
+  expect misfits_of([recoloring("dusk", 13, Area { top: 50 })]).is_empty()
+  expect misfits_of([recoloring("dusk", 14, Area { top: 50 })]) == [("dusk", 50, :bus_full)]
+}
+
+test "the line that's reported may be the one where the base has to come back" {
+  expect misfits_of([recoloring("dawn", 14, Area { bottom: 50 })]) == [("dawn", 50, :bus_full)]
+}
+
+test "an edge between two free slots fits only where the ink isn't shown" {
+  pane = holding("pane", [:color(1, red)], Area { left: 100, top: 30 })
+  expect misfits_of([pane]) == [("pane", 30, :between_slots)]
+
+  var sheet = Sheet.painted_by((x, _) => if 96 <= x < 100 { 0 } else { 1 })
+  expect misfits_of([pane], sheet).is_empty()
+  sheet.set(96, 77, 1)
+  expect misfits_of([pane], sheet) == [("pane", 77, :between_slots)]
+}
+
+test "a clash names the earlier effect, and the first line that they share" {
+  other = holding("other", [:color(2, blue)], Area {})
+  sky = holding("sky", [:color(1, blue), :color(0, blue)], Area { top: 20, bottom: 120 })
+  var bar = holding("bar", [:color(0, red)], Area { top: 110, bottom: 130 })
+  bar.hold(:color(1, red), Area { top: 60, bottom: 70 })
+  expect misfits_of([other, sky, bar]) == [("bar", 60, :clash("sky"))]
+}
+
+test "effects may overlap if they agree, and one can clash with itself" {
+  sky = holding("sky", [:color(0, blue)], Area { bottom: 120 })
+  sea = holding("sea", [:color(0, blue)], Area { top: 100 })
+  torn = holding("torn", [:view(0), :view(1)], Area { top: 7 })
+  expect misfits_of([sky, torn, sea]) == [("torn", 7, :clash("torn"))]
+}
+
+test "an effect that's left out leaves no trace, and doesn't hold up later ones" {
+  first = holding("first", [:scroll_x(0, 9)], Area { top: 50 })
+  greedy = recoloring("greedy", 13, Area { top: 50 })
+  last = holding("last", [:color(0, blue)], Area { top: 50 })
+  woven = weave_what_fits([first, greedy, last], Registers {})
+  expect woven.misfits == [Misfit { index: 1, name: "greedy", line: 50, reason: :bus_full }]
+  expect woven.list == weave([first, last], Registers {})
+}
+
+test "effects that only fit together are accepted" {
+  left = holding("left", [:color(0, red)], Area { right: 101 })
+  right = holding("right", [:color(0, red)], Area { left: 101 })
+  expect misfits_of([left]).size == 1 and misfits_of([left, right]).is_empty()
+}
+
+test "scrolling is refused if it would spoil an earlier effect" {
+  sheet = Sheet.painted_by((x, _) => if 96 <= x < 104 { 0 } else { 1 })
+  pane = holding("pane", [:color(1, red)], Area { left: 100 })
+  shift = holding("shift", [:scroll_x(0, 50)], Area { top: 200 })
+  expect misfits_of([pane, shift], sheet) == [("shift", 200, :between_slots)]
+}
+
+test "weave fails with every misfit" {
+  effects = [recoloring("dusk", 14, Area { top: 50 }), recoloring("pane", 1, Area { left: 3 })]
+  _ = weave(effects, Registers {}) catch e {
+    expect "{e}"
+      == "dusk doesn't fit on line 50: there aren't enough free bus slots; "
+        + "pane doesn't fit on line 0: a register would have to change where the bus has no free slot"
+    return
+  }
+
+  panic("they were accepted")
+}
