@@ -1,6 +1,7 @@
 // Made-up inputs that several modules' tests use.
 
 import random { Rng }
+import ./effect { Area, Effect }
 import ./video { Registers, Setting, Sheet }
 
 // Every ink is likely at every pixel, so a wrong register soon shows.
@@ -22,4 +23,56 @@ pub fn any_registers(edit rng: Rng) -> Registers {
   var registers = Registers {}
   for _ in 0..100 { registers.set(any_setting(edit rng)) }
   registers
+}
+
+// Tiles of one ink each, a few pixels wide, so that a color's windows come in every size.
+pub fn tiled_sheet(edit rng: Rng) -> Sheet {
+  wide = rng.between(2, if rng.chance(0.7) { 9 } else { 90 })
+  high = rng.between(1, 60)
+  inks = if rng.chance(0.7) { 16 } else { rng.between(2, 16) }
+  tiles = rng.bytes(1021)
+  Sheet.painted_by((x, y) => u8(tiles[(x / wide + y / high * 171) % 1021] % inks))
+}
+
+// The edges come from short lists, so that effects often meet, overlap and compete for slots.
+const columns = [-5, 0, 8, 16, 96, 100, 101, 104, 160, 312, 319, 320, 400]
+const lines = [-3, 0, 1, 50, 51, 52, 60, 238, 239, 240, 300]
+
+fn any_area(edit rng: Rng) -> Area {
+  top = rng.below(lines.size - 1)
+  band = Area { top: lines[top], bottom: lines[min(top + rng.between(1, 3), lines.size - 1)] }
+  if rng.chance(0.7) { return band }
+  left = rng.below(columns.size - 1)
+  Area { ..band, left: columns[left], right: columns[rng.between(left, columns.size - 1)] }
+}
+
+pub fn any_effect(edit rng: Rng, name: Str) -> Effect {
+  var effect = Effect { name }
+  area = any_area(edit rng)
+  match rng.below(5) {
+    0 => {
+      rgb = u32(rng.below(2))
+      for ink in rng.below(4)..rng.between(12, 16) { effect.hold(:color(u8(ink), rgb), area) }
+    }
+    1 => {
+      // Cells with palettes of their own ask for about as many writes as the bus can make.
+      cell = 8 * rng.between(1, 12)
+      for y in area.top..min(area.bottom, area.top + 4) {
+        for left in 0..320 by cell {
+          part = Area { left, right: left + cell, top: y, bottom: y + 1 }
+          for ink in 0..16 { effect.hold(:color(u8(ink), u32(rng.below(9))), part) }
+        }
+      }
+    }
+    2 => {
+      view = u8(rng.below(2))
+      for y in area.top..area.bottom {
+        effect.hold(:scroll_x(view, u16(rng.below(512))), Area { ..area, top: y, bottom: y + 1 })
+      }
+    }
+    3 => effect.hold(:view(u8(rng.below(2))), area)
+    else => for _ in 0..rng.below(6) { effect.hold(any_setting(edit rng), any_area(edit rng)) }
+  }
+
+  effect
 }

@@ -1,0 +1,106 @@
+// Says what a set of effects asks for and whether it can fit, one pixel at a time. It's written
+// from SPEC.md and README.md, and shares only types with the package.
+
+import ./effect { Effect }
+import ./plain_console
+import ./video { Registers, Setting, Sheet }
+
+// Numbers the registers in a way of its own.
+fn key(setting: Setting) -> Int {
+  match setting {
+    :view(_) => 0
+    :scroll_x(view, _) => 1 + Int(view)
+    :scroll_y(view, _) => 3 + Int(view)
+    :color(ink, _) => 5 + Int(ink)
+  }
+}
+
+// Visits each pixel that a hold covers.
+fn each_request(effects: [Effect], visit: fn(Int, Setting)) {
+  for effect in effects {
+    for hold in effect.holds {
+      for y in max(hold.area.top, 0)..min(hold.area.bottom, 240) {
+        for x in max(hold.area.left, 0)..min(hold.area.right, 320) {
+          visit(y * 320 + x, hold.setting)
+        }
+      }
+    }
+  }
+}
+
+// What the registers should hold at each pixel.
+pub fn requested(effects: [Effect], base: Registers) -> List<Registers> {
+  var wanted = List.filled(320 * 240, base)
+  each_request(effects, (pixel, setting) => plain_console.apply(edit wanted[pixel], setting))
+  wanted
+}
+
+fn has(registers: Registers, setting: Setting) -> Bool {
+  var changed = registers
+  plain_console.apply(edit changed, setting)
+  changed == registers
+}
+
+// Visits the settings that a pixel depends on.
+pub fn each_needed(held: Registers, sheet: read Sheet?, x: Int, y: Int, visit: fn(Setting)) {
+  visit(:view(held.view))
+  visit(:scroll_x(held.view, held.scroll_x[held.view]))
+  visit(:scroll_y(held.view, held.scroll_y[held.view]))
+  if sheet is some(known) {
+    ink = plain_console.ink_at(held, known, x, y)
+    visit(:color(ink, held.colors[ink]))
+  } else {
+    for ink, rgb in held.colors { visit(:color(u8(ink), rgb)) }
+  }
+}
+
+// `fits` has the number of moves that are needed, and the others have a line.
+pub type Verdict = fits(Int) | clash(Int) | between_slots(Int) | bus_full(Int)
+
+pub fn verdict(effects: [Effect], base: Registers, sheet: read Sheet?) -> Verdict {
+  wanted = requested(effects, base)
+  var first_clash = wanted.size
+  each_request(effects, (pixel, setting) => {
+    if pixel < first_clash and not has(wanted[pixel], setting) { first_clash = pixel }
+  })
+
+  if first_clash < wanted.size { return :clash(first_clash / 320) }
+
+  // Slots are counted from the top of the frame. Windows are found in the order that they close.
+  var held: [Setting?; 21] = [none; 21]
+  var last_used = [-1; 21], windows = List<(Int, Int)>()
+  for pixel, registers in wanted {
+    (x, y) = (pixel % 320, pixel / 320)
+    slot = (y + 22) * 100 + 20 + x / 4
+    each_needed(registers, sheet, x, y, setting => {
+      register = key(setting)
+      if held[register] != setting { windows.push((last_used[register] + 1, slot)) }
+      held[register] = setting
+      last_used[register] = slot
+    })
+  }
+
+  var taken = Set<Int>()
+  for (first, last) in windows {
+    slot = first_free(first, last, taken) else {
+      // Was another window that closes in the same gap between free slots empty from the start?
+      is_hopeless = windows.any(((other_first, other_last)) => {
+        first_free(min(other_first, last + 1), max(other_last, last), Set()) is none
+      })
+
+      return if is_hopeless { :between_slots(last / 100 - 22) } else { :bus_full(last / 100 - 22) }
+    }
+
+    taken.add(slot)
+  }
+
+  :fits(windows.size)
+}
+
+fn first_free(first: Int, last: Int, taken: Set<Int>) -> Int? {
+  for slot in first..=last {
+    if plain_console.is_free(slot / 100 - 22, slot % 100) and not taken.has(slot) { return slot }
+  }
+
+  none
+}
