@@ -1,0 +1,72 @@
+import ./beamfx { Beam, Registers, Sheet }
+
+// Each ink's color is its own number.
+fn numbered() -> Registers {
+  var registers = Registers {}
+  for ink, edit rgb in registers.colors { rgb = u32(ink) }
+  registers
+}
+
+fn frame_of(effects: [Effect], sheet: Sheet, base: Registers = numbered()) -> List<Rgb> {
+  var beam = Beam()
+  copy beam.run(beamfx.weave(effects, base), sheet)
+}
+
+fn column(frame: [Rgb], x: Int, top: Int, bottom: Int) -> List<Rgb> {
+  List.filled_by(bottom - top, i => frame[(top + i) * 320 + x])
+}
+
+test "a split screen has the chosen pixel in its corner, and ends at its edges" {
+  var sheet = Sheet.painted_by((x, _) => if x >= 400 { 1 } else { 0 })
+  sheet.set(410, 300, 2)
+  area = Area { left: 160, top: 20, right: 240, bottom: 70 }
+  frame = frame_of([split_screen("map", 1, area, 410, 300)], sheet)
+  expect frame.find(2) == 20 * 320 + 160
+  for pixel, rgb in frame { expect (rgb != 0) == area.has(pixel % 320, pixel / 320) }
+}
+
+test "a ripple sways a straight line" {
+  sheet = Sheet.painted_by((x, _) => if x == 110 { 1 } else { 0 })
+  water = ripple("water", 0, Area { top: 8 }, Wave { amplitude: 3.0, length: 4.0, phase: 0.25 }, 10)
+  frame = frame_of([water], sheet)
+  expect List.filled_by(5, i => frame[(7 + i) * 320..].find(1)) == [110, 97, 100, 103, 100]
+}
+
+test "a reflection shows the lines above it in reverse" {
+  sheet = Sheet.painted_by((_, y) => u8(y % 16))
+  base = Registers { ..numbered(), scroll_y: [2, 0] }
+  frame = frame_of([reflection("lake", 0, Area { top: 5, bottom: 8 }, 2)], sheet, base)
+  expect column(frame, 0, 2, 9) == [4, 5, 6, 6, 5, 4, 10]
+}
+
+test "a gradient spans its whole area, even the part that's off the screen" {
+  whole = gradient("sky", 0, Area { bottom: 3 }, 0x600000, 0x0000c0)
+  expect column(frame_of([whole], Sheet()), 0, 0, 4) == [0x600000, 0x300060, 0x0000c0, 0]
+  cut = gradient("sky", 0, Area { top: -1, bottom: 3 }, 0x600000, 0x0000c0)
+  expect column(frame_of([cut], Sheet()), 0, 0, 4) == [0x400040, 0x200080, 0x0000c0, 0]
+}
+
+test "the later of two bars is in front" {
+  bars = [Bar { top: 1, bottom: 4, color: 0xc80000 }, Bar { top: 3, bottom: 6, color: 0x0000c8 }]
+  frame = frame_of([color_bars("bars", 0, bars)], Sheet())
+  expect column(frame, 0, 0, 7) == [0, 0x640000, 0xc80000, 0x000064, 0x0000c8, 0x000064, 0]
+}
+
+test "each effect fits by itself on whole lines, wherever they are" (
+  top: Int,
+  bottom: Int,
+  scroll: Int,
+  wave: Wave,
+  color: Rgb,
+) {
+  area = Area { top, bottom }
+  for effect in [
+    split_screen("split", 1, area, scroll, scroll),
+    ripple("ripple", 0, area, wave, scroll),
+    reflection("reflection", 0, area, scroll),
+    gradient("gradient", 0, area, color, 0xffffff),
+    color_bars("bars", 0, [Bar { top, bottom, color }]),
+  ] {
+    expect beamfx.weave([effect], Registers {}) succeeds
+  }
+}
