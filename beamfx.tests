@@ -73,6 +73,19 @@ test "an effect that's left out leaves no trace, and doesn't hold up later ones"
   expect woven.list == weave([first, last], Registers {})
 }
 
+test "misfits are picked out from among many effects" {
+  var effects =
+    List.filled_by(240, y => holding("line", [:color(0, u32(y))], Area { top: y, bottom: y + 1 }))
+  alone = weave(effects, Registers {})
+  for at in [240, 131, 130, 1] {
+    effects.insert(at, holding("stray", [:color(0, red)], Area {}))
+  }
+
+  woven = weave_what_fits(effects, Registers {})
+  expect woven.misfits.map(misfit => Int(misfit.index)) == [1, 131, 133, 243]
+  expect woven.list == alone
+}
+
 test "effects that only fit together are accepted" {
   left = holding("left", [:color(0, red)], Area { right: 101 })
   right = holding("right", [:color(0, red)], Area { left: 101 })

@@ -30,38 +30,34 @@ pub Misfit is Shown {
 
 pub data Woven { list: List<Instruction>, misfits: List<Misfit> }
 
+// Adds the effects to a plan in order, and leaves one out only if it doesn't fit beside those that
+// were kept before it.
+//
+// Each try costs about as much as a whole frame, so they're added in batches, which shrink to close
+// in on a misfit and then grow again. The first batch has to be all of them, since an effect may
+// fit only thanks to a later one, as when that hides its edge.
 pub fn weave_what_fits(effects: [Effect], base: Registers, sheet: read Sheet?) -> Woven {
-  // This is quicker than adding them one by one, and an effect may fit only thanks to a later one,
-  // as when that hides its edge.
-  whole = Plan.blank().extended(effects, base, sheet) catch _ {
-    return weave_one_by_one(effects, base, sheet)
-  }
-
-  Woven { list: schedule.emit(whole.bookings), misfits: [] }
-}
-
-// Keeps each effect that fits beside those that were kept before it.
-fn weave_one_by_one(effects: [Effect], base: Registers, sheet: read Sheet?) -> Woven {
-  var plan = Plan.blank().extended([], base, sheet) catch _ {
-    panic("the base registers fit in the blank lines")
-  }
-
-  var kept = List<Size>(), misfits = List<Misfit>()
-  for index, effect in effects {
-    plan = plan.extended(effects[index..index + 1], base, sheet) catch obstacle {
-      reason: Reason = match obstacle {
-        :clash(register, pixel) => {
-          rival = kept.first_where(other => effects[other].asks_for(register, pixel)) else index
-          :clash(effects[rival].name)
-        }
-        :missed(missed) => if missed.has_empty_window { :between_slots } else { :bus_full }
+  var plan = Plan.blank(), kept = List<Size>(), misfits = List<Misfit>()
+  var index = 0, batch_size = effects.size
+  while index < effects.size {
+    batch = effects[index..].first_items(batch_size)
+    plan = plan.extended(batch, base, sheet) catch obstacle {
+      if batch.size == 1 {
+        misfits.push(obstacle.explain(effects, index, kept))
+        index += 1
       }
 
-      misfits.push(Misfit { index, name: effect.name, line: obstacle.line(), reason })
+      batch_size = max(batch.size / 2, 1)
       continue
     }
 
-    kept.push(index)
+    for i in 0..batch.size { kept.push(index + i) }
+    index += batch.size
+    batch_size = 2 * batch.size
+  }
+
+  if kept.is_empty() {
+    plan = plan.extended([], base, sheet) catch _ { panic("the base fits in the blank lines") }
   }
 
   Woven { list: schedule.emit(plan.bookings), misfits }
@@ -69,12 +65,24 @@ fn weave_one_by_one(effects: [Effect], base: Registers, sheet: read Sheet?) -> W
 
 type Obstacle = clash(Register, bus.Pixel) | missed(schedule.Missed)
 
-fn Obstacle.line(self) -> Int {
+fn Obstacle.explain(self, effects: [Effect], index: Size, kept: [Size]) -> Misfit {
+  name = effects[index].name
   match self {
-    :clash(_, pixel) => pixel / bus.width
-    // Every line of the picture has turns before its first pixel, so the last turn that would have
-    // been in time is on the same line as the pixel that needed the write.
-    :missed(missed) => bus.position_of(missed.deadline - 1).line
+    :clash(register, pixel) => {
+      rival = kept.first_where(other => effects[other].asks_for(register, pixel)) else index
+      Misfit { index, name, line: pixel / bus.width, reason: :clash(effects[rival].name) }
+    }
+    :missed(missed) => {
+      // Every line of the picture has turns before its first pixel, so the last turn that would
+      // have been in time is on the same line as the pixel that needed the write.
+      line = bus.position_of(missed.deadline - 1).line
+      Misfit {
+        index,
+        name,
+        line,
+        reason: if missed.has_empty_window { :between_slots } else { :bus_full },
+      }
+    }
   }
 }
 

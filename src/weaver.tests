@@ -21,20 +21,21 @@ fn check_scene(seed: u32, is_sheet_known: Bool) -> List<Misfit> {
   Woven { list, misfits } = weave_what_fits(effects, base, sheet)
 
   // An effect is left out only if the whole set can't fit, and it can't join those before it.
-  var kept = copy effects, expected = List<(Int, Text, Verdict)>()
-  if plain_weaver.verdict(effects, base, sheet) is not :fits(_) {
-    kept.clear()
-    for index, effect in effects {
-      verdict = plain_weaver.verdict(kept + [effect], base, sheet)
-      if verdict is :fits(_) {
-        kept.push(effect)
-      } else {
-        expected.push((index, effect.name, verdict))
-      }
+  if not misfits.is_empty() {
+    expect plain_weaver.verdict(effects, base, sheet) is not :fits(_)
+  }
+
+  var kept = List<Effect>()
+  for index, effect in effects {
+    if misfits.first_where(each => each.index == index) is some(misfit) {
+      expect misfit.name == effect.name
+      expect verdict_of(misfit) == plain_weaver.verdict(kept + [effect], base, sheet)
+    } else {
+      kept.push(effect)
     }
   }
 
-  expect misfits.map(misfit => (Int(misfit.index), misfit.name, verdict_of(misfit))) == expected
+  expect kept.size + misfits.size == effects.size
 
   // Every move is needed, and is carried out.
   moves = list.count(instruction => instruction is :move(_))
