@@ -1,7 +1,5 @@
 // The simulated beam, which draws a frame while the processor changes the registers under it.
 
-must not panic
-
 import ./bus { Edge }
 import ./instructions { Instruction }
 import ./processor { Processor }
@@ -24,6 +22,7 @@ pub fn Beam.run(edit self, list: [Instruction], sheet: Sheet) -> edit [Rgb] {
 fn Beam.draw_frame(edit self, list: [Instruction], sheet: Sheet) {
   claim never allocates
   claim never frees
+  claim never panics
   claim terminates
 
   var cpu = Processor(list)

@@ -11,6 +11,10 @@ pub fn Area.has(self, x: Int, y: Int) -> Bool { @left <= x < @right and @top <= 
 
 // Returns the part that's on the screen, if there is any.
 pub fn Area.on_screen(self) -> Area? {
+  claim if result is some(part) {
+    0 <= part.left < part.right <= bus.width and 0 <= part.top < part.bottom <= bus.height
+  }
+
   claim every x in 0..bus.width {
     every y in 0..bus.height { @has(x, y) == (result is some(part) and part.has(x, y)) }
   }

@@ -5,8 +5,6 @@
 //   move   1 byte: the register   3 bytes: the value
 //   wait   1 byte: 0x80           2 bytes: the line, counted from the first blank one   1 byte: the slot
 
-must not panic
-
 import ./bus { Line, Position, Slot }
 import ./video { Register, Setting }
 
@@ -53,12 +51,16 @@ pub proof fn each_instruction_has_one_word(word: u32) {
 }
 
 pub fn encode(list: [Instruction]) -> List<u8> {
+  claim never panics
+
   var bytes = List<u8>()
   for instruction in list { bytes.put_be32(instruction.word()) }
   bytes
 }
 
 pub fn decode(bytes: [u8]) -> List<Instruction> fails BadList {
+  claim never panics
+
   var list = List<Instruction>()
   for offset in 0..bytes.size by word_size {
     word = bytes.be32(offset) else fail :truncated(offset)

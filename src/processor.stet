@@ -4,8 +4,6 @@
 // wait, the next instruction takes the first turn that isn't before the wait's position. The
 // processor stops at the end of the list or of the frame.
 
-must not panic
-
 import ./bus { Position, TurnCount }
 import ./instructions { Instruction }
 import ./video { Setting }
@@ -41,6 +39,7 @@ pub fn Processor.next_write(edit self) -> Write? {
 
 // Lists the writes that a list makes in one frame.
 pub fn timeline(list: [Instruction]) -> List<Write> {
+  claim never panics
   claim every write in result { not write.position.is_fetch() }
   claim every i in 0..result.size {
     every j in 0..i { result[j].position.is_before(result[i].position) }

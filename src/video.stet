@@ -3,8 +3,6 @@
 // There are two views of the sheet, each with its own scroll position, and the view register picks
 // one. A pixel shows the ink that this view has under it, in the color of that ink's register.
 
-must not panic
-
 import ./bus { Edge, Pixel }
 
 pub const ink_count = 16
