@@ -16,3 +16,17 @@
 4. If there's any way to fit all the effects, none is left out.
 5. Running a list never allocates, crashes or hangs, whatever the list holds.
 6. A list that's saved and loaded again is the same list.
+
+## Other rules
+- Two holds clash wherever they overlap with different values for one register, even if no pixel
+  there depends on it, and even within one effect. Holds that agree may overlap.
+- A clash is reported on its first line, with the earliest kept effect that holds the register there.
+  An effect that both clashes and overloads the bus is reported for the clash.
+- Any other misfit is reported on the first line that couldn't be drawn right. That may be outside
+  the effect's own area, as where the base values have to come back.
+- When not everything fits, an effect is left out only if it doesn't fit beside those kept before it.
+  Effects that fit only together may then be left out, so make them one effect.
+- A woven list doesn't rely on what the last frame left in the registers. It never writes a register
+  that no pixel depends on, and doesn't put the base values back at the end of the frame.
+- The part of an area that's off the screen asks for nothing, and nor does an area whose sides are
+  the wrong way round.
