@@ -20,8 +20,10 @@
 ## Other rules
 - Two holds clash wherever they overlap with different values for one register, even if no pixel
   there depends on it, and even within one effect. Holds that agree may overlap.
-- A clash is reported on its first line, with the earliest kept effect that holds the register there.
-  An effect that both clashes and overloads the bus is reported for the clash.
+- A clash is reported on the line of its first pixel, with the earliest kept effect that holds the
+  register at that pixel, or else with the effect itself. If several registers clash there, the one
+  with the lowest number counts. An effect that both clashes and overloads the bus is reported for
+  the clash.
 - Any other misfit is reported on the first line that couldn't be drawn right. That may be outside
   the effect's own area, as where the base values have to come back.
 - When not everything fits, an effect is left out only if it doesn't fit beside those kept before it.

@@ -57,6 +57,44 @@ test "a clash names the earlier effect, and the first line that they share" {
   expect misfits_of([other, sky, bar]) == [("bar", 60, :clash("sky"))]
 }
 
+test "a clash names the earliest of several effects that hold the register" {
+  sky = holding("sky", [:color(0, blue)], Area { bottom: 120 })
+  sea = holding("sea", [:color(0, blue)], Area { top: 100 })
+  bar = holding("bar", [:color(0, red)], Area { top: 110, bottom: 130 })
+  expect misfits_of([sky, sea, bar]) == [("bar", 110, :clash("sky"))]
+  expect misfits_of([sea, sky, bar]) == [("bar", 110, :clash("sea"))]
+}
+
+test "a clash doesn't name an effect that only comes up to its first pixel" {
+  corner = Area { left: 160, top: 100 }
+  neighbor = each(Area { right: 160 }, Area { left: 168 }, Area { bottom: 100 }, Area { top: 101 })
+  effects = [
+    holding("neighbor", [:color(0, blue)], neighbor),
+    holding("sea", [:color(0, blue)], corner),
+    holding("bar", [:color(0, red)], corner),
+  ]
+
+  expect misfits_of(effects) == [("bar", 100, :clash("sea"))]
+}
+
+test "a clash doesn't name an effect that was left out" {
+  pane = holding("pane", [:color(0, blue)], Area { left: 3 })
+  sea = holding("sea", [:color(0, blue)], Area { top: 100 })
+  bar = holding("bar", [:color(0, red)], Area { left: 8, top: 110 })
+  expect misfits_of([pane, sea, bar]) == [("pane", 0, :between_slots), ("bar", 110, :clash("sea"))]
+}
+
+test "of two clashes on one line, the leftmost is named, and then the lowest register's" {
+  left = each(0, 8)
+  effects = [
+    holding("high", [:color(2, blue)], Area {}),
+    holding("low", [:color(1, blue)], Area { left }),
+    holding("bar", [:color(2, red), :color(1, red)], Area { top: 5 }),
+  ]
+
+  expect misfits_of(effects) == [("bar", 5, :clash(if left == 0 { "low" } else { "high" }))]
+}
+
 test "effects may overlap if they agree, and one can clash with itself" {
   sky = holding("sky", [:color(0, blue)], Area { bottom: 120 })
   sea = holding("sea", [:color(0, blue)], Area { top: 100 })

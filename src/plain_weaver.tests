@@ -5,13 +5,13 @@ import ./effect { Effect }
 import ./plain_console
 import ./video { Registers, Setting, Sheet }
 
-// Numbers the registers in a way of its own.
+// The register's number, as README.md gives it.
 fn key(setting: Setting) -> Int {
   match setting {
-    :view(_) => 0
-    :scroll_x(view, _) => 1 + Int(view)
-    :scroll_y(view, _) => 3 + Int(view)
-    :color(ink, _) => 5 + Int(ink)
+    :color(ink, _) => ink
+    :scroll_x(view, _) => 16 + Int(view)
+    :scroll_y(view, _) => 18 + Int(view)
+    :view(_) => 20
   }
 }
 
@@ -54,17 +54,36 @@ pub fn each_needed(held: Registers, sheet: read Sheet?, x: Int, y: Int, visit: f
   }
 }
 
-// `fits` has the number of moves that are needed, and the others have a line.
-pub type Verdict = fits(Int) | clash(Int) | between_slots(Int) | bus_full(Int)
+// Names the first effect that asks for a register at a pixel.
+fn first_to_ask(effects: [Effect], register: Int, pixel: Int) -> Text {
+  for effect in effects {
+    var asks = false
+    each_request([effect], (at, setting) => if at == pixel and key(setting) == register {
+      asks = true
+    })
+
+    if asks { return effect.name }
+  }
+
+  panic("a clash needs someone to ask")
+}
+
+// `fits` has the number of moves that are needed, and the others have a line. A clash also has the
+// name of an effect.
+pub type Verdict = fits(Int) | clash(Int, Text) | between_slots(Int) | bus_full(Int)
 
 pub fn verdict(effects: [Effect], base: Registers, sheet: read Sheet?) -> Verdict {
   wanted = requested(effects, base)
-  var first_clash = wanted.size
+  var clash_pixel = wanted.size, clash_register = 0
   each_request(effects, (pixel, setting) => {
-    if pixel < first_clash and not has(wanted[pixel], setting) { first_clash = pixel }
+    if (pixel, key(setting)) < (clash_pixel, clash_register) and not has(wanted[pixel], setting) {
+      (clash_pixel, clash_register) = (pixel, key(setting))
+    }
   })
 
-  if first_clash < wanted.size { return :clash(first_clash / 320) }
+  if clash_pixel < wanted.size {
+    return :clash(clash_pixel / 320, first_to_ask(effects, clash_register, clash_pixel))
+  }
 
   // Slots are counted from the top of the frame. Windows are found in the order that they close.
   var held: [Setting?; 21] = [none; 21]

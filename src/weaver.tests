@@ -5,7 +5,7 @@ import ./samples
 
 fn verdict_of(misfit: Misfit) -> Verdict {
   match misfit.reason {
-    :clash(_) => :clash(misfit.line)
+    :clash(rival) => :clash(misfit.line, rival)
     :between_slots => :between_slots(misfit.line)
     :bus_full => :bus_full(misfit.line)
   }
