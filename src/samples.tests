@@ -76,3 +76,33 @@ pub fn any_effect(edit rng: Rng, name: Str) -> Effect {
 
   effect
 }
+
+// Makes a long list of effects, in runs that mostly fit and runs that mostly don't.
+pub fn crowd(edit rng: Rng, count: Size) -> List<Effect> {
+  var is_unruly = false
+  List.filled_by(count, i => {
+    if rng.chance(if is_unruly { 0.3 } else { 0.08 }) { is_unruly = not is_unruly }
+    if is_unruly {
+      any_effect(edit rng, "effect {i}")
+    } else {
+      small_effect(edit rng, "effect {i}")
+    }
+  })
+}
+
+fn small_effect(edit rng: Rng, name: Str) -> Effect {
+  var effect = Effect { name }
+  top = rng.below(240)
+  band = Area { top, bottom: top + rng.between(1, 4) }
+  match rng.below(20) {
+    // These two fit only if they're in one batch, or their ink isn't shown where they meet.
+    0 => effect.hold(:color(0, 1), Area { top: 70, bottom: 72, right: 101 })
+    1 => effect.hold(:color(0, 1), Area { top: 70, bottom: 72, left: 101 })
+
+    // Scrolling can make this fit, or spoil it.
+    2 => effect.hold(:color(u8(rng.below(16)), 1), Area { ..band, left: rng.below(320) })
+    else => effect.hold(any_setting(edit rng), band)
+  }
+
+  effect
+}

@@ -1,4 +1,5 @@
 import random
+import ./effect { Area, Hold }
 import ./plain_console
 import ./plain_weaver { Verdict }
 import ./samples
@@ -11,13 +12,27 @@ fn verdict_of(misfit: Misfit) -> Verdict {
   }
 }
 
-// Weaves a made-up scene, checks all that's promised of the result, and returns its misfits.
-fn check_scene(seed: u32, is_sheet_known: Bool) -> List<Misfit> {
+data Scene { effects: List<Effect>, base: Registers, sheet: Sheet? }
+
+fn small_scene(seed: u32, is_sheet_known: Bool) -> Scene {
   var rng = random.new(seed)
   tiles = samples.tiled_sheet(edit rng)
-  sheet: read Sheet? = if is_sheet_known { tiles } else { none }
   base = samples.any_registers(edit rng)
   effects = List.filled_by(rng.between(1, 6), i => samples.any_effect(edit rng, "effect {i}"))
+  Scene { effects, base, sheet: if is_sheet_known { tiles } else { none } }
+}
+
+fn crowded_scene(seed: u32, is_sheet_known: Bool) -> Scene {
+  var rng = random.new(seed)
+  Scene {
+    ..small_scene(seed, is_sheet_known),
+    effects: samples.crowd(edit rng, rng.between(7, 80)),
+  }
+}
+
+// Weaves a scene, checks all that's promised of the result, and returns its misfits.
+fn check_scene(scene: Scene) -> List<Misfit> {
+  Scene { effects, base, sheet } = scene
   Woven { list, misfits } = weave_what_fits(effects, base, sheet)
 
   // An effect is left out only if the whole set can't fit, and it can't join those before it.
@@ -44,6 +59,7 @@ fn check_scene(seed: u32, is_sheet_known: Bool) -> List<Misfit> {
 
   // Whatever the last frame left in the registers, each pixel finds what it needs there.
   wanted = plain_weaver.requested(kept, base)
+  var rng = random.new(list.size)
   var registers = samples.any_registers(edit rng)
   plain_console.scan(list, edit registers, (x, y, held) => {
     plain_weaver.each_needed(wanted[y * 320 + x], sheet, x, y, setting => {
@@ -55,16 +71,70 @@ fn check_scene(seed: u32, is_sheet_known: Bool) -> List<Misfit> {
 }
 
 test "a list for one sheet does what's asked, and leaves out only what it must" (seed: u32) {
-  _ = check_scene(seed, true)
+  _ = check_scene(small_scene(seed, true))
 }
 
-test "so does a list for any sheet" (seed: u32) { _ = check_scene(seed, false) }
+test "so does a list for any sheet" (seed: u32) { _ = check_scene(small_scene(seed, false)) }
 
 test "the made-up scenes reach every outcome" {
   set_time_limit(120s)
-  outcomes = List.filled_by(20, seed => check_scene(u32(seed), true))
+  outcomes = List.filled_by(20, seed => check_scene(small_scene(u32(seed), true)))
   expect outcomes.any(misfits => misfits.is_empty())
   reasons = outcomes.flat_map(misfits => misfits.map(misfit => misfit.reason))
   expect reasons.has(:bus_full) and reasons.has(:between_slots)
   expect reasons.any(reason => reason is :clash(_))
+}
+
+test "a crowded scene agrees with the plain builder" {
+  set_time_limit(120s)
+  _ = check_scene(crowded_scene(each(1, 2, 3, 4), each(true, false)))
+}
+
+// The plain builder is too slow for many crowded scenes. But it has checked plans that are made in
+// one go, so here those judge the batches, and the parts that one plan takes over from another.
+test "batches decide as plans that are made afresh do" (seed: u32, is_sheet_known: Bool) {
+  Scene { effects, base, sheet } = crowded_scene(seed, is_sheet_known)
+  Woven { list, misfits } = weave_what_fits(effects, base, sheet)
+  expect misfits.is_empty() == (Plan.blank().extended(effects, base, sheet) succeeds)
+
+  var kept = List<Size>(), expected = List<Misfit>()
+  for index in 0..effects.size {
+    if not misfits.any(misfit => misfit.index == index) {
+      kept.push(index)
+      continue
+    }
+
+    _ = Plan.blank().extended((kept + [index]).map(i => effects[i]), base, sheet) catch obstacle {
+      expected.push(obstacle.explain(effects, index, kept))
+    }
+  }
+
+  expect misfits == expected
+  expect weave_what_fits(kept.map(i => effects[i]), base, sheet) == Woven { list, misfits: [] }
+}
+
+test "the crowded scenes have runs of misfits, and long runs between them" {
+  gaps = List.filled_by(40, seed => {
+    Scene { effects, base, sheet } = crowded_scene(u32(seed), true)
+    misfits = weave_what_fits(effects, base, sheet).misfits
+    List.filled_by(max(misfits.size - 1, 0), i => misfits[i + 1].index - misfits[i].index)
+  })
+
+  // Between misfits that are more than eight apart, the batches have grown three times.
+  expect gaps.count(some_gaps => some_gaps.has(1) and some_gaps.any(gap => gap > 8)) >= 10
+}
+
+test "misfits are found wherever they fall among ten effects" {
+  clashing = Hold { setting: :color(0, 1), area: Area { top: 9 } }
+  for pattern in 0..1 << 10 {
+    is_stray = List.filled_by(10, i => ((pattern >> i) & 1) == 1)
+    effects = List.filled_by(10, i => {
+      own = Hold { setting: :color(0, u32(2 + i)), area: Area { top: 10 + i, bottom: 11 + i } }
+      Effect { name: "{i}", holds: if is_stray[i] { [own, clashing] } else { [own] } }
+    })
+
+    woven = weave_what_fits(effects, Registers {}, none)
+    expect List.filled_by(10, i => woven.misfits.any(misfit => misfit.index == i)) == is_stray
+    expect woven.misfits.size == is_stray.count(stray => stray)
+  }
 }
