@@ -11,3 +11,8 @@ pub fn run_is_safe(edit beam: Beam, list: [Instruction], sheet: Sheet) {
 
   _ = beam.run(list, sheet)
 }
+
+// A list that's saved and loaded again is the same list.
+pub proof fn list_survives_saving(list: [Instruction]) {
+  claim beamfx.decode(beamfx.encode(list)) == list
+}

@@ -50,16 +50,32 @@ pub proof fn each_instruction_has_one_word(word: u32) {
   claim if Instruction.from_word(word) is some(instruction) { instruction.word() == word }
 }
 
+// The bytes are the words of the list's instructions, and nothing more.
+pub spec fn stores(bytes: [u8], list: [Instruction]) -> Bool {
+  bytes.size == word_size * list.size
+    and every i in 0..list.size { bytes.be32(word_size * i) == list[i].word() }
+}
+
 pub fn encode(list: [Instruction]) -> List<u8> {
   claim never panics
+  claim stores(result, list)
 
   var bytes = List<u8>()
-  for instruction in list { bytes.put_be32(instruction.word()) }
+  for done, instruction in list {
+    invariant stores(bytes, list[..done])
+
+    bytes.put_be32(instruction.word())
+  }
+
   bytes
 }
 
 pub fn decode(bytes: [u8]) -> List<Instruction> fails BadList {
   claim never panics
+  claim if succeeds { stores(bytes, result) }
+  claim every saved: List<Instruction> {
+    if stores(bytes, saved) { succeeds and result == saved }
+  }
 
   var list = List<Instruction>()
   for offset in 0..bytes.size by word_size {
