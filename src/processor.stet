@@ -11,7 +11,30 @@ import ./video { Setting }
 // A move, and the slot in which it's carried out.
 pub data Write { position: Position, setting: Setting }
 
-pub type Processor { list: [Instruction], at: Size, pub readonly turn: TurnCount }
+// The turn that an instruction would take if it came after this list.
+pub spec fn turn_after(list: [Instruction]) -> TurnCount {
+  last = list.last() else return 0
+  turn = turn_after(list[..list.size - 1])
+  if turn == bus.turn_count { return turn }
+  if last is :wait(position) { max(turn + 1, bus.turns_before(position)) } else { turn + 1 }
+}
+
+// The writes that a list makes in one frame.
+pub spec fn writes_of(list: [Instruction]) -> [Write] {
+  last = list.last() else return []
+  earlier = list[..list.size - 1]
+  if last is :move(setting) and turn_after(earlier) < bus.turn_count {
+    return writes_of(earlier) + [Write { position: bus.position_of(turn_after(earlier)), setting }]
+  }
+
+  writes_of(earlier)
+}
+
+pub type Processor { pub readonly list: [Instruction], at: Size, pub readonly turn: TurnCount }
+  claim @at <= @list.size and @turn == turn_after(@list[..@at])
+
+// The writes that have been made so far.
+pub spec fn Processor.made(self) -> [Write] { writes_of(@list[..@at]) }
 
 pub fn Processor.new(list: [Instruction]) -> Processor { Processor { list, at: 0, turn: 0 } }
 
@@ -23,7 +46,17 @@ pub fn Processor.next_write(edit self) -> Write? {
     @turn > old @turn and write.position == bus.position_of(@turn - 1)
   }
 
+  claim @list == old @list
+  claim if result is some(write) {
+    @made() == (old self).made() + [write]
+  } else {
+    (old self).made() == writes_of(@list)
+  }
+
   while @at < @list.size and @turn < bus.turn_count {
+    invariant @at <= @list.size and @turn == turn_after(@list[..@at])
+    invariant writes_of(@list[..@at]) == (old self).made()
+
     instruction = @list[@at]
     turn = @turn
     @at += 1
@@ -34,12 +67,23 @@ pub fn Processor.next_write(edit self) -> Write? {
     }
   }
 
+  proof the_rest_is_dropped(@list, @at)
   none
+}
+
+proof fn the_rest_is_dropped(list: [Instruction], at: Size) {
+  require at <= list.size
+  claim if turn_after(list[..at]) == bus.turn_count {
+    turn_after(list) == bus.turn_count and writes_of(list) == writes_of(list[..at])
+  }
+
+  if at < list.size { the_rest_is_dropped(list[..list.size - 1], at) }
 }
 
 // Lists the writes that a list makes in one frame.
 pub fn timeline(list: [Instruction]) -> List<Write> {
   claim never panics
+  claim result == writes_of(list)
   claim every write in result { not write.position.is_fetch() }
   claim every i in 0..result.size {
     every j in 0..i { result[j].position.is_before(result[i].position) }
@@ -47,6 +91,7 @@ pub fn timeline(list: [Instruction]) -> List<Write> {
 
   var processor = Processor(list), writes = List<Write>()
   loop {
+    invariant processor.list == list and writes == processor.made()
     invariant every write in writes {
       not write.position.is_fetch() and bus.turns_before(write.position) < processor.turn
     }

@@ -6,6 +6,7 @@
 
 import ./bus { Turn, TurnCount }
 import ./instructions { Instruction }
+import ./processor { Write }
 import ./video { Setting }
 
 // A write that's needed, and harmless in the turns `opens..closes`. There may be no such turn.
@@ -13,23 +14,47 @@ pub data Job { setting: Setting, opens: TurnCount, closes: TurnCount } where ope
 
 pub data Booking { job: Job, turn: Turn }
 
+pub spec fn Booking.write(self) -> Write {
+  Write { position: bus.position_of(@turn), setting: @job.setting }
+}
+
+pub spec fn Booking.is_in_window(self) -> Bool { @job.opens <= @turn < @job.closes }
+
+// Each booking has a later turn than those before it.
+pub spec fn is_in_order(bookings: [Booking]) -> Bool {
+  every j in 0..bookings.size {
+    every i in 0..j { bookings[i].turn < bookings[j].turn }
+  }
+}
+
 // The writes that are due before the turn `deadline` can't all be made, though those that are due
 // earlier can. `has_empty_window` says that one of them couldn't be made even on an idle bus.
 pub data Missed { deadline: TurnCount, has_empty_window: Bool }
 
 pub fn book(take jobs: List<Job>) -> List<Booking> fails Missed {
-  tested claim if succeeds {
-    result.size == (old jobs).size
-      and (every booking in result { booking.job.opens <= booking.turn < booking.job.closes })
-      and every i in 1..result.size { result[i - 1].turn < result[i].turn }
+  // Each job is booked exactly once, in a turn of its own that's within its window.
+  claim if succeeds { is_permutation(result.map(booking => booking.job), old jobs) }
+  claim if succeeds { is_in_order(result) }
+  claim if succeeds {
+    every booking in result { booking.is_in_window() }
   }
 
   jobs.sort_by_int(job => job.opens)
   starts = latest_starts(jobs)
   var bookings = List<Booking>(), open = Heap<Job>(), next = 0, turn = 0
   while bookings.size < jobs.size {
+    invariant 0 <= next <= jobs.size and bookings.size + open.size == next
+    invariant is_permutation(bookings.map(booking => booking.job) + open.items(), jobs[..next])
+    invariant every job in open.items() { job.opens <= turn }
+    invariant every booking in bookings { booking.is_in_window() and booking.turn < turn }
+    invariant is_in_order(bookings)
+
     if open.is_empty() and jobs[next].opens > turn { turn = max(jobs[next].opens, starts[next]) }
     while next < jobs.size and jobs[next].opens <= turn {
+      invariant 0 <= next <= jobs.size and bookings.size + open.size == next
+      invariant is_permutation(bookings.map(booking => booking.job) + open.items(), jobs[..next])
+      invariant every job in open.items() { job.opens <= turn }
+
       open.push(jobs[next], closes_sooner)
       next += 1
     }
@@ -86,8 +111,15 @@ fn TurnSet.last_absent(self, start: TurnCount, end: TurnCount) -> Turn? {
 // Writes a list that makes each move in its turn. A wait needs a turn too, but it's only needed
 // where there's a gap, so it takes the gap's first.
 pub fn emit(bookings: [Booking]) -> List<Instruction> {
+  proved require is_in_order(bookings)
+  claim processor.writes_of(result) == bookings.map(booking => booking.write())
+
   var list = List<Instruction>(), next_turn = 0
-  for booking in bookings {
+  for done, booking in bookings {
+    invariant next_turn == if done == 0 { 0 } else { bookings[done - 1].turn + 1 }
+    invariant processor.turn_after(list) == next_turn
+    invariant processor.writes_of(list) == bookings[..done].map(each => each.write())
+
     if booking.turn > next_turn { list.push(:wait(bus.position_of(booking.turn))) }
     list.push(:move(booking.job.setting))
     next_turn = booking.turn + 1

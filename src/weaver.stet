@@ -94,6 +94,7 @@ type Plan {
   jobs: List<Frozen<List<Job>>>,
   bookings: List<Booking>,
 }
+  claim schedule.is_in_order(@bookings)
 
 // Has no writes yet, not even for the base registers. Extending it works them out.
 fn Plan.blank() -> Plan {
