@@ -89,6 +89,7 @@ const block_size = 32
 // Has a bit for each mark of the block that matches.
 inline fn Probe.matches_in_block(self, marks: [u8], at: Size) -> u32 {
   require at + block_size <= marks.size
+  claim every k in 0..block_size { (((result >> k) & 1) == 1) == @matches(marks[at + k]) }
 
   var found: u32 = 0
   for k in 0..block_size {
@@ -99,10 +100,12 @@ inline fn Probe.matches_in_block(self, marks: [u8], at: Size) -> u32 {
 }
 
 simd fn Probe.find_first(self, marks: [u8]) -> Int? {
-  tested claim result == marks.find_where(mark => @matches(mark))
+  claim result == marks.find_where(mark => @matches(mark))
 
   var at: Size = 0
   while at + block_size <= marks.size {
+    invariant at <= marks.size and every i in 0..at { not @matches(marks[i]) }
+
     found = @matches_in_block(marks, at)
     if found != 0 { return at + found.trailing_zeros() }
     at += block_size
@@ -112,13 +115,22 @@ simd fn Probe.find_first(self, marks: [u8]) -> Int? {
 }
 
 simd fn Probe.find_last(self, marks: [u8]) -> Int? {
-  tested claim result == marks.find_last_where(mark => @matches(mark))
+  claim result == marks.find_last_where(mark => @matches(mark))
 
   var end = marks.size
   while end >= block_size {
+    invariant 0 <= end <= marks.size and every i in end..marks.size { not @matches(marks[i]) }
+
     end -= block_size
     found = @matches_in_block(marks, end)
-    if found != 0 { return end + found.bit_width() - 1 }
+    if found != 0 {
+      last = end + found.bit_width() - 1
+      prove @matches(marks[last])
+      prove every k in found.bit_width()..block_size { ((found >> k) & 1) == 0 }
+      prove every i in last + 1..end + block_size { not @matches(marks[end + (i - end)]) }
+      prove every i in last + 1..marks.size { not @matches(marks[i]) }
+      return last
+    }
   }
 
   marks[..end].find_last_where(mark => @matches(mark))
