@@ -4,9 +4,9 @@
 // wait, the next instruction takes the first turn that isn't before the wait's position. The
 // processor stops at the end of the list or of the frame.
 
-import ./bus { Position, TurnCount }
+import ./bus { Pixel, Position, TurnCount }
 import ./instructions { Instruction }
-import ./video { Setting }
+import ./video { Registers, Setting }
 
 // A move, and the slot in which it's carried out.
 pub data Write { position: Position, setting: Setting }
@@ -28,6 +28,13 @@ pub spec fn writes_of(list: [Instruction]) -> [Write] {
   }
 
   writes_of(earlier)
+}
+
+// What the registers hold as a pixel is drawn, if they held `start` when the frame began.
+pub spec fn registers_at(writes: [Write], start: Registers, pixel: Pixel) -> Registers {
+  last = writes.last() else return start
+  earlier = registers_at(writes[..writes.size - 1], start, pixel)
+  if last.position.first_pixel() <= pixel { earlier.after(last.setting) } else { earlier }
 }
 
 pub type Processor { pub readonly list: [Instruction], at: Size, pub readonly turn: TurnCount }

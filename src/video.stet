@@ -101,6 +101,16 @@ pub fn Registers.set(edit self, setting: Setting) {
   }
 }
 
+pub spec fn Registers.after(self, setting: Setting) -> Registers {
+  claim every register: Register {
+    result.get(register) == if register == setting.register() { setting } else { @get(register) }
+  }
+
+  var changed = self
+  changed.set(setting)
+  changed
+}
+
 // The artwork in video memory: 512 by 512 inks.
 pub type Sheet { inks: List<Ink> } where inks.size == sheet_size * sheet_size
 
@@ -122,12 +132,26 @@ fn index_of(x: Int, y: Int) -> Size {
   y.floor_mod(sheet_size) * sheet_size + x.floor_mod(sheet_size)
 }
 
+// The ink that a pixel shows while the registers have these values.
+pub spec fn Sheet.ink_at(self, registers: Registers, pixel: Pixel) -> Ink {
+  x = pixel % bus.width + registers.scroll_x[registers.view]
+  y = pixel / bus.width + registers.scroll_y[registers.view]
+  @get(x, y)
+}
+
+pub spec fn Sheet.color_at(self, registers: Registers, pixel: Pixel) -> Rgb {
+  registers.colors[@ink_at(registers, pixel)]
+}
+
 // Returns the inks that the registers put at the pixels from start to end. It stops short at the
 // right edge of the screen or of the sheet, so call it again for the rest.
 internal fn Sheet.inks_shown(self, registers: Registers, start: Pixel, end: Edge) -> [Ink] {
   from self
   require start < end
   claim 1 <= result.size <= end - start
+  claim every pixel in start..start + result.size {
+    result[pixel - start] == @ink_at(registers, pixel)
+  }
 
   x = start % bus.width
   column = (x + registers.scroll_x[registers.view]) % sheet_size
