@@ -1,6 +1,6 @@
 // What a game asks for: registers that hold certain values across parts of the picture.
 
-import ./bus
+import ./bus { Pixel }
 import ./video { Register, Setting }
 
 // The pixels in the columns `left..right` of the lines `top..bottom`. A side that's left out is the
@@ -39,7 +39,24 @@ pub fn Effect.hold(edit self, setting: Setting, area: Area = Area {}) {
   @holds.push(Hold { setting, area })
 }
 
-internal fn Effect.asks_for(self, register: Register, pixel: bus.Pixel) -> Bool {
+pub spec fn Hold.asks(self, setting: Setting, pixel: Pixel) -> Bool {
+  @setting == setting and @area.has(pixel % bus.width, pixel / bus.width)
+}
+
+pub spec fn any_hold_asks(holds: [Hold], setting: Setting, pixel: Pixel) -> Bool {
+  any hold in holds { hold.asks(setting, pixel) }
+}
+
+// One of the effects asks for this setting at this pixel.
+pub spec fn asks(effects: [Effect], setting: Setting, pixel: Pixel) -> Bool {
+  any effect in effects { any_hold_asks(effect.holds, setting, pixel) }
+}
+
+internal fn Effect.asks_for(self, register: Register, pixel: Pixel) -> Bool {
+  claim result == any setting: Setting {
+    setting.register() == register and any_hold_asks(@holds, setting, pixel)
+  }
+
   (x, y) = (pixel % bus.width, pixel / bus.width)
   @holds.any(hold => hold.setting.register() == register and hold.area.has(x, y))
 }

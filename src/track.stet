@@ -1,51 +1,129 @@
 // A track is all that's asked of one register, as spans of pixels in the order of the beam.
 
 import ./bus { Edge, Pixel }
-import ./effect { Effect }
-import ./video { Setting }
+import ./effect { Effect, Hold, any_hold_asks, asks }
+import ./video { Register, Setting }
 
 pub data Span { setting: Setting, start: Pixel, end: Edge } where start < end
 
-// The spans are in order, and don't overlap.
-pub type Track { spans: List<Span> }
+// One of the spans has this setting at this pixel.
+pub spec fn covers(spans: [Span], setting: Setting, pixel: Int) -> Bool {
+  any span in spans { span.setting == setting and span.start <= pixel < span.end }
+}
+
+pub type Track { pub readonly spans: List<Span> }
+  // The spans are in order, and don't overlap.
+  claim every j in 0..@spans.size {
+    every i in 0..j { @spans[i].end <= @spans[j].start }
+  }
 
 pub fn Track.new() -> Track { Track { spans: [] } }
 
 // The first pixel at which a register is asked for two different values.
 pub data Clash { pixel: Pixel }
 
+// The spans have all that the effects ask of one register, and nothing else.
+pub spec fn are_asked(spans: [Span], effects: [Effect], register: Register) -> Bool {
+  every setting: Setting {
+    every pixel: Pixel {
+      covers(spans, setting, pixel)
+        == (setting.register() == register and asks(effects, setting, pixel))
+    }
+  }
+}
+
 // Lists the spans that the effects ask for, by register and in no order.
 pub fn spans_by_register(effects: [Effect]) -> List<List<Span>> {
+  claim result.size == video.register_count
+  claim every register: Register { are_asked(result[register], effects, register) }
+
   var lists = List.filled(video.register_count, List<Span>())
-  for effect in effects {
-    for hold in effect.holds {
-      area = hold.area.on_screen() else continue
-      setting = hold.setting
-      edit spans = lists[setting.register()]
-      if area.right - area.left == bus.width {
-        spans.push(Span { setting, start: area.top * bus.width, end: area.bottom * bus.width })
-        continue
+  for done, effect in effects {
+    invariant lists.size == video.register_count
+    invariant every register: Register { are_asked(lists[register], effects[..done], register) }
+
+    for at, hold in effect.holds {
+      invariant lists.size == video.register_count
+      invariant every register: Register {
+        every setting: Setting {
+          every pixel: Pixel {
+            covers(lists[register], setting, pixel)
+              == (setting.register() == register
+                and (asks(effects[..done], setting, pixel)
+                  or any_hold_asks(effect.holds[..at], setting, pixel)))
+          }
+        }
       }
 
-      for y in area.top..area.bottom {
-        spans.push(Span {
-          setting,
-          start: y * bus.width + area.left,
-          end: y * bus.width + area.right,
-        })
-      }
+      add_spans(hold, edit lists[hold.setting.register()])
     }
   }
 
   lists
 }
 
+inline fn add_spans(hold: Hold, edit spans: List<Span>) {
+  claim every setting: Setting {
+    every pixel: Pixel {
+      covers(spans, setting, pixel)
+        == (covers(old spans, setting, pixel) or hold.asks(setting, pixel))
+    }
+  }
+
+  area = hold.area.on_screen() else return
+  if area.right - area.left == bus.width {
+    spans.push(Span {
+      setting: hold.setting,
+      start: area.top * bus.width,
+      end: area.bottom * bus.width,
+    })
+
+    return
+  }
+
+  for y in area.top..area.bottom {
+    invariant every setting: Setting {
+      every pixel: Pixel {
+        covers(spans, setting, pixel)
+          == (covers(old spans, setting, pixel)
+            or (hold.asks(setting, pixel) and pixel / bus.width < y))
+      }
+    }
+
+    spans.push(Span {
+      setting: hold.setting,
+      start: y * bus.width + area.left,
+      end: y * bus.width + area.right,
+    })
+  }
+}
+
+// The spans of `whole` say just what those of `first` and `second` do.
+pub spec fn is_union(whole: [Span], first: [Span], second: [Span]) -> Bool {
+  every setting: Setting {
+    every pixel: Pixel {
+      covers(whole, setting, pixel)
+        == (covers(first, setting, pixel) or covers(second, setting, pixel))
+    }
+  }
+}
+
 // Returns a track that has the new spans too. Spans may overlap if they agree.
 pub fn Track.merged(self, take added: List<Span>) -> Track fails Clash {
+  claim if succeeds { is_union(result.spans, @spans, old added) }
+
   added.sort_by_int(span => span.start)
   var merged = Track(), next = 0
-  for span in added {
+  for done, span in added {
+    invariant 0 <= next <= @spans.size and is_union(merged.spans, @spans[..next], added[..done])
+    invariant done == added.size or merged.can_take(added[done])
+    invariant next == @spans.size or merged.can_take(@spans[next])
+
     while next < @spans.size and @spans[next].start <= span.start {
+      invariant 0 <= next <= @spans.size and is_union(merged.spans, @spans[..next], added[..done])
+      invariant merged.can_take(span)
+      invariant next == @spans.size or merged.can_take(@spans[next])
+
       merged.append(@spans[next])
       next += 1
     }
@@ -53,12 +131,25 @@ pub fn Track.merged(self, take added: List<Span>) -> Track fails Clash {
     merged.append(span)
   }
 
-  for span in @spans[next..] { merged.append(span) }
+  for at in next..@spans.size {
+    invariant is_union(merged.spans, @spans[..at], added)
+    invariant at == @spans.size or merged.can_take(@spans[at])
+
+    merged.append(@spans[at])
+  }
+
   merged
 }
 
-// Adds a span that starts no earlier than any that's been added.
+// The span starts no earlier than any that's been added.
+spec fn Track.can_take(self, span: Span) -> Bool {
+  @spans.size == 0 or @spans[@spans.size - 1].start <= span.start
+}
+
 fn Track.append(edit self, span: Span) fails Clash {
+  proved require @can_take(span)
+  claim if succeeds { is_union(@spans, old @spans, [span]) and @can_take(span) }
+
   if edit @spans.last() is some(last) and span.start <= last.end {
     if span.setting == last.setting {
       last.end = max(last.end, span.end)
