@@ -12,6 +12,23 @@ import ./video { Setting }
 // A write that's needed, and harmless in the turns `opens..closes`. There may be no such turn.
 pub data Job { setting: Setting, opens: TurnCount, closes: TurnCount } where opens <= closes
 
+// In whichever turns of their windows these jobs are done, the register has this setting once
+// `turns` have passed: one job has set it by then, and none can undo that in time.
+pub spec fn secures(jobs: [Job], setting: Setting, turns: Int) -> Bool {
+  any job in jobs {
+    job.setting == setting and job.closes <= turns and stands(jobs, job, turns)
+  }
+}
+
+pub spec fn stands(jobs: [Job], job: Job, turns: Int) -> Bool {
+  every other in jobs {
+    other.setting.register() != job.setting.register()
+      or other.setting == job.setting
+      or other.closes <= job.opens
+      or turns <= other.opens
+  }
+}
+
 pub data Booking { job: Job, turn: Turn }
 
 pub spec fn Booking.write(self) -> Write {

@@ -162,19 +162,67 @@ fn Track.append(edit self, span: Span) fails Clash {
   @spans.push(span)
 }
 
-// Visits spans that cover the whole picture, with the base setting wherever nothing is asked.
-pub fn Track.each_span(self, base: Setting, visit: fn(Span)) {
-  var covered = 0
-  for span in @spans {
-    if covered < span.start {
-      visit(Span { setting: base, start: covered, end: span.start })
+pub spec fn Track.is_for(self, register: Register) -> Bool {
+  every setting: Setting {
+    every pixel: Pixel {
+      if covers(@spans, setting, pixel) { setting.register() == register }
     }
+  }
+}
 
-    visit(span)
-    covered = span.end
+// There's a track for each register.
+pub spec fn are_by_register(tracks: [Frozen<Track>]) -> Bool {
+  tracks.size == video.register_count
+    and every register: Register { tracks[register].is_for(register) }
+}
+
+// What the register should hold at a pixel.
+pub spec fn Track.setting_at(self, base: Setting, pixel: Int) -> Setting {
+  opaque
+
+  claim every span in @spans {
+    if span.start <= pixel < span.end { result == span.setting }
   }
 
-  if covered < bus.pixel_count {
-    visit(Span { setting: base, start: covered, end: bus.pixel_count })
+  claim covers(@spans, result, pixel) or result == base
+
+  at = @spans.find_where(span => span.start <= pixel < span.end) else return base
+  @spans[at].setting
+}
+
+// Goes through spans that cover the whole picture, with the base setting wherever nothing is asked.
+pub type Walk {
+  pub readonly track: read Track,
+  pub readonly base: Setting,
+  pub readonly covered: Edge,
+  at: Size,
+}
+  claim @at <= @track.spans.size
+  claim every i, span in @track.spans {
+    if i < @at { span.end <= @covered } else { @covered <= span.start }
   }
+
+pub fn Walk.new(track: Track, base: Setting) -> Walk { Walk { track, base, covered: 0, at: 0 } }
+
+pub inline fn Walk.next(edit self) -> Span? {
+  claim identical(@track, old @track) and @base == old @base
+  claim if result is some(span) {
+    span.start == old @covered
+      and span.end == @covered
+      and every pixel in span.start..span.end { @track.setting_at(@base, pixel) == span.setting }
+  } else {
+    @covered == bus.pixel_count and @covered == old @covered
+  }
+
+  start = @covered
+  if start == bus.pixel_count { return none }
+  if @at < @track.spans.size and @track.spans[@at].start == start {
+    span = @track.spans[@at]
+    @at += 1
+    @covered = span.end
+    return span
+  }
+
+  @covered = @track.spans.get(@at)?.start else bus.pixel_count
+  Span { setting: @base, start, end: @covered }
 }

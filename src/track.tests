@@ -7,8 +7,8 @@ fn spans_of(holds: [Hold]) -> List<Span> {
 fn color_in(rgb: video.Rgb, area: Area) -> Hold { Hold { setting: :color(0, rgb), area } }
 
 fn outline(track: Track) -> List<(Int, Int, Int)> {
-  var found = List<(Int, Int, Int)>()
-  track.each_span(:color(0, 9), span => found.push((span.setting.value(), span.start, span.end)))
+  var found = List<(Int, Int, Int)>(), walk = Walk(track, :color(0, 9))
+  while walk.next() is some(span) { found.push((span.setting.value(), span.start, span.end)) }
   found
 }
 

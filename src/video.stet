@@ -143,6 +143,25 @@ pub spec fn Sheet.color_at(self, registers: Registers, pixel: Pixel) -> Rgb {
   registers.colors[@ink_at(registers, pixel)]
 }
 
+// Whether a pixel depends on a register, while the registers have these values. If the sheet isn't
+// known, the pixel could show any ink.
+pub spec fn depends_on(
+  pixel: Pixel,
+  register: Register,
+  registers: Registers,
+  sheet: read Sheet?,
+) -> Bool {
+  match registers.get(register) {
+    :view(_) => true
+    :scroll_x(view, _) | :scroll_y(view, _) => view == registers.view
+    :color(ink, _) => if sheet is some(known) {
+      ink == known.ink_at(registers, pixel)
+    } else {
+      true
+    }
+  }
+}
+
 // Returns the inks that the registers put at the pixels from start to end. It stops short at the
 // right edge of the screen or of the sheet, so call it again for the rest.
 internal fn Sheet.inks_shown(self, registers: Registers, start: Pixel, end: Edge) -> [Ink] {

@@ -94,6 +94,7 @@ type Plan {
   jobs: List<Frozen<List<Job>>>,
   bookings: List<Booking>,
 }
+  claim track.are_by_register(@tracks)
   claim schedule.is_in_order(@bookings)
 
 // Has no writes yet, not even for the base registers. Extending it works them out.
@@ -130,8 +131,24 @@ fn Plan.extended(self, effects: [Effect], base: Registers, sheet: read Sheet?) -
 // Fails with the clash that the beam would meet first.
 fn merge_tracks(tracks: [Frozen<Track>], take added: List<List<track.Span>>) -> List<Frozen<Track>>
     fails Obstacle {
+  proved require tracks.size == video.register_count and added.size == video.register_count
+  claim if succeeds {
+    result.size == video.register_count and every register: Register {
+      is_merge(result[register], tracks[register], added[register])
+    }
+  }
+
   var merged = copy tracks, clashes = List<(Register, bus.Pixel)>()
   for register, spans in take added {
+    invariant merged.size == video.register_count
+    invariant every later in register..video.register_count {
+      identical(merged[later], tracks[later])
+    }
+
+    invariant if clashes.is_empty() {
+      every done in 0..register { is_merge(merged[done], tracks[done], (old added)[done]) }
+    }
+
     if spans.is_empty() { continue }
     merged[register] = Frozen.of(tracks[register].merged(spans)) catch clash {
       clashes.push((register, clash.pixel))
@@ -144,4 +161,9 @@ fn merge_tracks(tracks: [Frozen<Track>], take added: List<List<track.Span>>) -> 
   }
 
   merged
+}
+
+spec fn is_merge(merged: Track, before: Track, added: [track.Span]) -> Bool {
+  track.is_union(merged.spans, before.spans, added)
+    and (added.size > 0 or identical(merged, before))
 }
