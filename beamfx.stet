@@ -8,6 +8,7 @@ import ./src/bus
 import ./src/effect
 import ./src/instructions
 import ./src/processor
+import ./src/promise
 import ./src/video
 import ./src/weaver
 
@@ -55,6 +56,9 @@ pub DoesNotFit is Shown {
 // changes.
 pub fn weave(effects: [Effect], base: Registers, sheet: read Sheet? = none) -> List<Instruction>
     fails DoesNotFit {
+  claim if succeeds { promise.delivers(result, effects, base, sheet) }
+  claim if succeeds { promise.all_agree(effects, base) }
+
   Woven { list, misfits } = weave_what_fits(effects, base, sheet)
   if not misfits.is_empty() { fail DoesNotFit { misfits } }
   list
@@ -62,6 +66,11 @@ pub fn weave(effects: [Effect], base: Registers, sheet: read Sheet? = none) -> L
 
 // Like `weave`, but carries on without the effects that don't fit. Earlier ones have priority.
 pub fn weave_what_fits(effects: [Effect], base: Registers, sheet: read Sheet? = none) -> Woven {
+  // Each effect is either shown whole, or left out whole and reported by name.
+  claim promise.delivers(result.list, weaver.accepted(effects, result.misfits), base, sheet)
+  claim promise.all_agree(weaver.accepted(effects, result.misfits), base)
+  claim weaver.are_named(result.misfits, effects)
+
   weaver.weave_what_fits(effects, base, sheet)
 }
 

@@ -4,10 +4,12 @@
 // Each pause between writes costs a wait, so after a pause the next run starts as late as it can,
 // which lets more windows open in time to join it.
 
-import ./bus { Turn, TurnCount }
+part proofs/schedule
+
+import ./bus { Pixel, Turn, TurnCount }
 import ./instructions { Instruction }
 import ./processor { Write }
-import ./video { Setting }
+import ./video { Registers, Setting }
 
 // A write that's needed, and harmless in the turns `opens..closes`. There may be no such turn.
 pub data Job { setting: Setting, opens: TurnCount, closes: TurnCount } where opens <= closes

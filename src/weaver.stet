@@ -1,12 +1,16 @@
 // The builder, which decides which effects fit and weaves those into one list.
 
+part proofs/weaver
+
 import ./bus
 import ./dependence { Dependence }
 import ./effect { Effect }
 import ./instructions { Instruction }
+import ./processor
+import ./promise
 import ./schedule { Booking, Job }
 import ./track { Track }
-import ./video { Register, Registers, Sheet }
+import ./video { Register, Registers, Setting, Sheet }
 
 pub type Reason =
   | clash(Text)    // The named effect, which may be the same one, asks for another value there.
@@ -30,6 +34,24 @@ pub Misfit is Shown {
 
 pub data Woven { list: List<Instruction>, misfits: List<Misfit> }
 
+// The effects that aren't among the misfits.
+pub spec fn accepted(effects: [Effect], misfits: [Misfit]) -> [Effect] {
+  claim if misfits.is_empty() { result == effects }
+
+  last = effects.last() else return []
+  earlier = accepted(effects[..effects.size - 1], misfits)
+  if misfits.any(misfit => misfit.index == effects.size - 1) { earlier } else { earlier + [last] }
+}
+
+// Each misfit is one of the effects and has its name, and they're in order.
+pub spec fn are_named(misfits: [Misfit], effects: [Effect]) -> Bool {
+  every j, misfit in misfits {
+    misfit.index < effects.size
+      and misfit.name == effects[misfit.index].name
+      and every i in 0..j { misfits[i].index < misfit.index }
+  }
+}
+
 // Adds the effects to a plan in order, and leaves one out only if it doesn't fit beside those that
 // were kept before it.
 //
@@ -37,13 +59,24 @@ pub data Woven { list: List<Instruction>, misfits: List<Misfit> }
 // in on a misfit and then grow again. The first batch has to be all of them, since an effect may
 // fit only thanks to a later one, as when that hides its edge.
 pub fn weave_what_fits(effects: [Effect], base: Registers, sheet: read Sheet?) -> Woven {
+  claim promise.delivers(result.list, accepted(effects, result.misfits), base, sheet)
+  claim promise.all_agree(accepted(effects, result.misfits), base)
+  claim are_named(result.misfits, effects)
+
   var plan = Plan.blank(), kept = List<Size>(), misfits = List<Misfit>()
   var index = 0, batch_size = effects.size
   while index < effects.size {
+    invariant 0 <= index <= effects.size and are_named(misfits, effects[..index])
+    invariant plan.effects == accepted(effects[..index], misfits)
+    invariant plan.is_sound(base, sheet)
+    invariant kept.is_empty() or plan.dependence is not none
+
     batch = effects[index..].first_items(batch_size)
     plan = plan.extended(batch, base, sheet) catch obstacle {
       if batch.size == 1 {
-        misfits.push(obstacle.explain(effects, index, kept))
+        misfit = obstacle.explain(effects, index, kept)
+        proof later_misfit_changes_nothing(effects[..index], misfits, misfit)
+        misfits.push(misfit)
         index += 1
       }
 
@@ -51,6 +84,7 @@ pub fn weave_what_fits(effects: [Effect], base: Registers, sheet: read Sheet?) -
       continue
     }
 
+    proof batch_is_accepted(effects[..index + batch.size], misfits, index)
     for i in 0..batch.size { kept.push(index + i) }
     index += batch.size
     batch_size = 2 * batch.size
@@ -60,12 +94,17 @@ pub fn weave_what_fits(effects: [Effect], base: Registers, sheet: read Sheet?) -
     plan = plan.extended([], base, sheet) catch _ { panic("the base fits in the blank lines") }
   }
 
-  Woven { list: schedule.emit(plan.bookings), misfits }
+  list = schedule.emit(plan.bookings)
+  proof sound_plan_delivers(plan, list, base, sheet)
+  Woven { list, misfits }
 }
 
 type Obstacle = clash(Register, bus.Pixel) | missed(schedule.Missed)
 
 fn Obstacle.explain(self, effects: [Effect], index: Size, kept: [Size]) -> Misfit {
+  require index < effects.size
+  claim result.index == index and result.name == effects[index].name
+
   name = effects[index].name
   match self {
     :clash(register, pixel) => {
@@ -93,9 +132,26 @@ type Plan {
   dependence: Frozen<Dependence>?,
   jobs: List<Frozen<List<Job>>>,
   bookings: List<Booking>,
+  effects: ProofOnly<List<Effect>>,
 }
   claim track.are_by_register(@tracks)
   claim schedule.is_in_order(@bookings)
+
+// Each part of the plan follows from the one before, including those that were taken over from an
+// earlier plan.
+spec fn Plan.is_sound(self, base: Registers, sheet: read Sheet?) -> Bool {
+  (every register: Register { track.are_asked(@tracks[register].spans, @effects, register) })
+    and if @dependence is some(dependence) {
+      dependence.describes(@tracks, base, sheet)
+        and @jobs.size == video.register_count
+        and (every register: Register {
+          dependence.are_enough(@jobs[register], @tracks[register], base.get(register))
+        })
+        and every register: Register { schedule.carry_out(@bookings, @jobs[register], register) }
+    } else {
+      true
+    }
+}
 
 // Has no writes yet, not even for the base registers. Extending it works them out.
 fn Plan.blank() -> Plan {
@@ -104,28 +160,73 @@ fn Plan.blank() -> Plan {
     dependence: none,
     jobs: [],
     bookings: [],
+    effects: proof_only([]),
   }
 }
 
 fn Plan.extended(self, effects: [Effect], base: Registers, sheet: read Sheet?) -> Plan
     fails Obstacle {
+  proved require @is_sound(base, sheet)
+  claim if succeeds {
+    result.effects == @effects + effects and result.dependence is not none
+  }
+
+  claim if succeeds { result.is_sound(base, sheet) }
+
   added = track.spans_by_register(effects)
   is_touched = added.map(spans => not spans.is_empty())
   tracks = merge_tracks(@tracks, added)
+  prove every register: Register {
+    track.are_asked(tracks[register].spans, @effects + effects, register)
+  }
+
+  prove every register: Register {
+    is_touched[register] or identical(tracks[register], @tracks[register])
+  }
 
   // Scrolling puts other inks under the beam, which can change the windows of every register.
   has_moved = is_touched[video.first_scroll_x..].has(true)
   known = if has_moved { none } else { @dependence }
   dependence = known else Frozen.of(Dependence(tracks, base, sheet))
+  prove dependence.describes(tracks, base, sheet)
   jobs = List.filled_by(video.register_count, register => {
     if known is not none and not is_touched[register] { return @jobs[register] }
     Frozen.of(dependence.jobs(tracks[register], base.get(register)))
   })
 
+  prove every register: Register {
+    dependence.are_enough(jobs[register], tracks[register], base.get(register))
+  }
+
+  bookings = book_all(jobs) catch missed { fail :missed(missed) }
+  Plan { tracks, dependence, jobs, bookings, effects: proof_only(@effects + effects) }
+}
+
+// Books the jobs of all the registers together.
+fn book_all(jobs: [Frozen<List<Job>>]) -> List<Booking> fails schedule.Missed {
+  proved require every register, some_jobs in jobs {
+    every job in some_jobs { job.setting.register() == register }
+  }
+
+  claim if succeeds { schedule.is_in_order(result) }
+  claim if succeeds {
+    every register, some_jobs in jobs { schedule.carry_out(result, some_jobs, register) }
+  }
+
   var all_jobs = List<Job>()
-  for some_jobs in jobs { all_jobs.extend(some_jobs) }
-  bookings = schedule.book(all_jobs) catch missed { fail :missed(missed) }
-  Plan { tracks, dependence, jobs, bookings }
+  for done, some_jobs in jobs {
+    invariant every register in 0..done {
+      every job in jobs[register] { all_jobs.has(job) }
+    }
+
+    invariant every job in all_jobs {
+      job.setting.register() < done and jobs[job.setting.register()].has(job)
+    }
+
+    all_jobs.extend(some_jobs)
+  }
+
+  schedule.book(all_jobs)
 }
 
 // Fails with the clash that the beam would meet first.
