@@ -1,6 +1,10 @@
 // Claims about the calls that a game makes, where no one function of the package can carry them.
 
-import ./beamfx { Beam, Instruction, Rgb, Sheet }
+import ./beamfx { Beam, Effect, Instruction, Pixel, Registers, Rgb, Sheet }
+import ./src/processor
+import ./src/promise
+import ./src/video
+import ./src/weaver
 
 // `Beam.run` lends its frame, and such a function can't have claims, so its claims are here.
 pub fn run_is_safe(edit beam: Beam, list: [Instruction], sheet: Sheet) {
@@ -15,4 +19,59 @@ pub fn run_is_safe(edit beam: Beam, list: [Instruction], sheet: Sheet) {
 // A list that's saved and loaded again is the same list.
 pub proof fn list_survives_saving(list: [Instruction]) {
   claim beamfx.decode(beamfx.encode(list)) == list
+}
+
+// The picture that the game gets back has the color that was asked for at every pixel, whatever the
+// beam drew before. That holds for a list that was woven for this sheet, or for none.
+pub fn picture_is_as_asked(
+  edit beam: Beam,
+  effects: [Effect],
+  base: Registers,
+  sheet: Sheet,
+  is_sheet_known: Bool,
+) -> (List<Rgb>, List<beamfx.Misfit>) {
+  spec shown = weaver.accepted(effects, result.1)
+  claim result.0.size == beamfx.width * beamfx.height
+  claim every pixel: Pixel {
+    result.0[pixel] == sheet.color_at(promise.requested(shown, base, pixel), pixel)
+  }
+
+  woven_for: read Sheet? = if is_sheet_known { sheet } else { none }
+  woven = beamfx.weave_what_fits(effects, base, woven_for)
+  spec start = beam.registers
+  spec kept = weaver.accepted(effects, woven.misfits)
+  frame = copy beam.run(woven.list, sheet)
+  prove every pixel: Pixel {
+    frame[pixel] == sheet.color_at(promise.requested(kept, base, pixel), pixel)
+  } by {
+    held = processor.registers_at(processor.writes_of(woven.list), start, pixel)
+    other_registers_dont_show(held, promise.requested(kept, base, pixel), sheet, woven_for, pixel)
+  }
+
+  (frame, woven.misfits)
+}
+
+// `depends_on` leaves out no register that could change a pixel's color.
+proof fn other_registers_dont_show(
+  held: Registers,
+  wanted: Registers,
+  sheet: Sheet,
+  woven_for: read Sheet?,
+  pixel: Pixel,
+) {
+  require if woven_for is some(known) { identical(known, sheet) } else { true }
+  require every register: video.Register {
+    if video.depends_on(pixel, register, wanted, woven_for) {
+      held.get(register) == wanted.get(register)
+    }
+  }
+
+  claim sheet.color_at(held, pixel) == sheet.color_at(wanted, pixel)
+
+  prove held.get(video.view_register) == wanted.get(video.view_register)
+  prove held.get(video.first_scroll_x + Int(wanted.view))
+    == wanted.get(video.first_scroll_x + Int(wanted.view))
+  prove held.get(video.first_scroll_y + Int(wanted.view))
+    == wanted.get(video.first_scroll_y + Int(wanted.view))
+  prove held.get(sheet.ink_at(wanted, pixel)) == wanted.get(sheet.ink_at(wanted, pixel))
 }

@@ -79,6 +79,7 @@ pub fn position_of(turn: Turn) -> Position {
 pub fn turns_before(position: Position) -> TurnCount {
   // No free slot is left out of the numbering.
   claim if not position.is_fetch() { result < turn_count and position_of(result) == position }
+  claim every turn: Turn { (turn < result) == position_of(turn).is_before(position) }
 
   Position { line, slot } = position
   if line < 0 {
