@@ -50,6 +50,25 @@ pub spec fn is_in_order(bookings: [Booking]) -> Bool {
 // earlier can. `has_empty_window` says that one of them couldn't be made even on an idle bus.
 pub data Missed { deadline: TurnCount, has_empty_window: Bool }
 
+// Counts the jobs whose windows lie within the turns `start..end`.
+pub spec fn count_within(jobs: [Job], start: Int, end: Int) -> Int {
+  jobs.count(job => start <= job.opens and job.closes <= end)
+}
+
+// No stretch of turns has to hold more jobs than it has turns. Without that, no schedule exists.
+pub spec fn have_room(jobs: [Job]) -> Bool {
+  every start: TurnCount {
+    every end: TurnCount { count_within(jobs, start, end) <= max(end - start, 0) }
+  }
+}
+
+spec fn count_due(jobs: [Job], deadline: Int) -> Int { jobs.count(job => job.closes <= deadline) }
+
+// Starting from this turn, there are enough turns before each deadline.
+spec fn can_wait_until(jobs: [Job], turn: Int) -> Bool {
+  every deadline: TurnCount { count_due(jobs, deadline) <= max(deadline - turn, 0) }
+}
+
 pub fn book(take jobs: List<Job>) -> List<Booking> fails Missed {
   // Each job is booked exactly once, in a turn of its own that's within its window.
   claim if succeeds { is_permutation(result.map(booking => booking.job), old jobs) }
@@ -58,7 +77,12 @@ pub fn book(take jobs: List<Job>) -> List<Booking> fails Missed {
     every booking in result { booking.is_in_window() }
   }
 
+  claim if have_room(old jobs) { succeeds }
+
+  spec has_room = have_room(jobs)
   jobs.sort_by_int(job => job.opens)
+  prove if has_room { have_room(jobs) }
+  proof unopened_jobs_can_wait(jobs, 0, 0)
   starts = latest_starts(jobs)
   var bookings = List<Booking>(), open = Heap<Job>(), next = 0, turn = 0
   while bookings.size < jobs.size {
@@ -67,18 +91,34 @@ pub fn book(take jobs: List<Job>) -> List<Booking> fails Missed {
     invariant every job in open.items() { job.opens <= turn }
     invariant every booking in bookings { booking.is_in_window() and booking.turn < turn }
     invariant is_in_order(bookings)
+    invariant is_heap(open.items(), closes_sooner)
+    invariant if has_room { can_wait_until(open.items() + jobs[next..], turn) }
 
-    if open.is_empty() and jobs[next].opens > turn { turn = max(jobs[next].opens, starts[next]) }
+    if open.is_empty() and jobs[next].opens > turn {
+      proof unopened_jobs_can_wait(jobs, next, jobs[next].opens)
+      turn = max(jobs[next].opens, starts[next])
+    }
+
     while next < jobs.size and jobs[next].opens <= turn {
       invariant 0 <= next <= jobs.size and bookings.size + open.size == next
       invariant is_permutation(bookings.map(booking => booking.job) + open.items(), jobs[..next])
       invariant every job in open.items() { job.opens <= turn }
+      invariant is_heap(open.items(), closes_sooner)
+      invariant if has_room { can_wait_until(open.items() + jobs[next..], turn) }
 
+      spec were_open = open.items()
       open.push(jobs[next], closes_sooner)
+      proof opening_changes_no_deadline(were_open, open.items(), jobs, next, turn)
       next += 1
     }
 
+    spec were_open = open.items()
     job = open.pop(closes_sooner) else panic("a job has opened by this turn")
+    proof if has_room {
+      unopened_jobs_can_wait(jobs, next, turn + 1)
+      soonest_job_leaves_room(were_open, job, open.items(), jobs[next..], turn)
+    }
+
     if job.closes <= turn {
       has_empty_window = jobs.any(other => other.opens == job.closes and other.closes == job.closes)
       fail Missed { deadline: job.closes, has_empty_window }
@@ -96,11 +136,35 @@ fn closes_sooner(a: Job, b: Job) -> Bool { a.closes < b.closes }
 // For each i, finds the latest turn from which `jobs[i..]` can still be done, or 0 if there's none.
 // The jobs are in the order that they open, so each can take the last turn that later ones left.
 fn latest_starts(jobs: [Job]) -> List<TurnCount> {
+  claim result.size == jobs.size
+  claim every i, start in result { start == 0 or can_wait_until(jobs[i..], start) }
+
   var starts = List.filled(jobs.size, TurnCount(0)), taken = TurnSet {}, start = bus.turn_count
   for i, job in reverse jobs {
+    invariant starts.size == jobs.size and 0 <= start <= bus.turn_count
+    invariant every j, latest in starts { latest == 0 or can_wait_until(jobs[j..], latest) }
+    invariant every turn in 0..start { not taken.has(turn) }
+    invariant every deadline: TurnCount {
+      count_due(jobs[i..], deadline) <= taken.count_before(deadline)
+    }
+
     turn = taken.last_absent(job.opens, job.closes) else break
+    spec before = taken
     taken.add(turn)
     start = min(start, turn)
+    prove every deadline: TurnCount {
+      count_due(jobs[i..], deadline) <= taken.count_before(deadline)
+    } by {
+      new_turn_is_counted(before, taken, turn, deadline)
+    }
+
+    prove every deadline: TurnCount {
+      taken.count_before(deadline) <= max(deadline - start, 0)
+    } by {
+      turns_are_counted_once(taken, start, deadline)
+    }
+
+    prove can_wait_until(jobs[i..], start)
     starts[i] = start
   }
 
@@ -109,15 +173,43 @@ fn latest_starts(jobs: [Job]) -> List<TurnCount> {
 
 type TurnSet { words: [u64; bus.turn_count / 64 + 1] = [0; bus.turn_count / 64 + 1] }
 
-fn TurnSet.add(edit self, turn: Turn) { @words[turn / 64] |= u64(1) << (turn % 64) }
+spec fn TurnSet.has(self, turn: Turn) -> Bool { ((@words[turn / 64] >> (turn % 64)) & 1) == 1 }
+
+spec fn TurnSet.count_before(self, end: TurnCount) -> Int {
+  claim result >= 0
+
+  if end == 0 { 0 } else { @count_before(end - 1) + Int(@has(end - 1)) }
+}
+
+fn TurnSet.add(edit self, turn: Turn) {
+  claim every other: Turn { @has(other) == (other == turn or (old self).has(other)) }
+
+  @words[turn / 64] |= u64(1) << (turn % 64)
+}
 
 // Finds the last turn in `start..end` that isn't in the set.
 fn TurnSet.last_absent(self, start: TurnCount, end: TurnCount) -> Turn? {
+  claim if result is some(turn) { start <= turn < end and not @has(turn) }
+  claim every turn in start..end { @has(turn) or (result is some(found) and turn <= found) }
+
   var wanted = (u64(1) << (end % 64)) - 1
-  for index in reverse start / 64..=end / 64 {
+  for index in reverse start / 64..end / 64 + 1 {
+    invariant wanted == if index == end / 64 + 1 { (u64(1) << (end % 64)) - 1 } else { ~u64(0) }
+    invariant every turn in index * 64..end { @has(turn) }
+
     absent = ~@words[index] & wanted
+    prove every bit in 0..64 {
+      (((absent >> bit) & 1) == 1) == (index * 64 + bit < end and not @has(index * 64 + bit))
+    }
+
     if absent != 0 {
       turn = index * 64 + absent.bit_width() - 1
+      prove turn < end and not @has(turn)
+      prove every bit in absent.bit_width()..64 { ((absent >> bit) & 1) == 0 }
+      prove every later in turn + 1..min(end, index * 64 + 64) {
+        @has(index * 64 + (later - index * 64))
+      }
+
       return if turn >= start { turn } else { none }
     }
 

@@ -1,4 +1,4 @@
-// Why a pixel sees a setting that the jobs secure.
+// Why a pixel sees a setting that the jobs secure, and why jobs that have room are all booked.
 
 part of schedule
 
@@ -53,4 +53,72 @@ pub proof fn secured_setting_shows(
       last_booking_shows(bookings, at, start, pixel)
     }
   }
+}
+
+proof fn unopened_jobs_can_wait(jobs: [Job], next: Size, turn: Int) {
+  require next <= jobs.size, turn >= 0, every job in jobs[next..] { turn <= job.opens }
+  claim if have_room(jobs) { can_wait_until(jobs[next..], turn) }
+
+  prove every deadline: TurnCount {
+    count_due(jobs[next..], deadline) <= count_within(jobs, turn, deadline)
+  }
+
+  if turn > bus.turn_count { prove jobs[next..].size == 0 }
+}
+
+proof fn opening_changes_no_deadline(
+  before: [Job],
+  after: [Job],
+  jobs: [Job],
+  next: Size,
+  turn: Int,
+) {
+  require next < jobs.size, is_permutation(after, before + [jobs[next]])
+  claim if can_wait_until(before + jobs[next..], turn) {
+    can_wait_until(after + jobs[next + 1..], turn)
+  }
+
+  prove jobs[next..] == [jobs[next]] + jobs[next + 1..]
+  prove every deadline: TurnCount {
+    count_due(after, deadline) == count_due(before + [jobs[next]], deadline)
+  }
+
+  prove every deadline: TurnCount {
+    count_due(after + jobs[next + 1..], deadline) == count_due(before + jobs[next..], deadline)
+  }
+}
+
+// Doing the open job that closes first takes a turn from no job that needs it more.
+proof fn soonest_job_leaves_room(
+  open: [Job],
+  soonest: Job,
+  others: [Job],
+  unopened: [Job],
+  turn: Int,
+) {
+  require is_permutation(others + [soonest], open),
+    every job in others { soonest.closes <= job.closes }
+  require can_wait_until(open + unopened, turn), can_wait_until(unopened, turn + 1)
+  claim turn < soonest.closes and can_wait_until(others + unopened, turn + 1)
+
+  prove every deadline: TurnCount {
+    count_due(open + unopened, deadline)
+      == count_due(others + unopened, deadline) + Int(soonest.closes <= deadline)
+  }
+
+  prove count_due(open + unopened, soonest.closes) > 0
+  prove every deadline in 0..soonest.closes {
+    count_due(others + unopened, deadline) == count_due(unopened, deadline)
+  }
+}
+
+proof fn new_turn_is_counted(before: TurnSet, after: TurnSet, turn: Turn, end: TurnCount) {
+  require not before.has(turn),
+    every other: Turn { after.has(other) == (other == turn or before.has(other)) }
+  claim after.count_before(end) == before.count_before(end) + Int(turn < end)
+}
+
+proof fn turns_are_counted_once(set: TurnSet, start: TurnCount, end: TurnCount) {
+  require every turn in 0..start { not set.has(turn) }
+  claim set.count_before(end) <= max(end - start, 0)
 }
