@@ -193,6 +193,7 @@ simd fn mark(registers: Registers, sheet: read Sheet?, start: Edge, end: Edge, e
 pub fn Dependence.jobs(self, track: Track, base: Setting) -> List<Job> {
   proved require track.is_for(base.register())
   claim @are_enough(result, track, base)
+  claim @are_needed(result, track, base)
 
   probe = @probe_for(base)
   var jobs = List<Job>(), walk = Walk(track, base)
@@ -203,7 +204,13 @@ pub fn Dependence.jobs(self, track: Track, base: Setting) -> List<Job> {
       job.setting.register() == base.register() and job.closes <= opens
     }
 
-    invariant every i in 0..jobs.size - 1 { jobs[i].closes <= jobs[jobs.size - 1].opens }
+    invariant @are_needed(jobs, track, base)
+    invariant if jobs.last() is some(job) {
+      @is_due(job.setting, opens, track, base)
+    } else {
+      opens == 0
+    }
+
     invariant every pixel in walk.covered..bus.pixel_count { opens <= bus.turns_seen_by(pixel) }
     invariant every pixel in 0..walk.covered {
       if probe.matches(@marks[pixel]) {
@@ -231,6 +238,32 @@ pub spec fn Dependence.are_enough(self, jobs: [Job], track: Track, base: Setting
     if @is_marked(base, pixel) {
       schedule.secures(jobs, track.setting_at(base, pixel), bus.turns_seen_by(pixel))
     }
+  }
+}
+
+// Each job's window closes at a pixel that depends on its value, and opens with the frame or at a
+// pixel that depends on another value.
+pub spec fn Dependence.are_needed(self, jobs: [Job], track: Track, base: Setting) -> Bool {
+  schedule.are_apart(jobs) and every job in jobs {
+    @is_due(job.setting, job.closes, track, base)
+      and (job.opens == 0 or any other: Setting {
+        other != job.setting and @is_due(other, job.opens, track, base)
+      })
+  }
+}
+
+// A pixel that sees exactly this many turns is marked as depending on this setting.
+pub spec fn Dependence.is_due(
+  self,
+  setting: Setting,
+  turns: Int,
+  track: Track,
+  base: Setting,
+) -> Bool {
+  any pixel: Pixel {
+    @is_marked(base, pixel)
+      and track.setting_at(base, pixel) == setting
+      and bus.turns_seen_by(pixel) == turns
   }
 }
 

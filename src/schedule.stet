@@ -31,6 +31,13 @@ pub spec fn stands(jobs: [Job], job: Job, turns: Int) -> Bool {
   }
 }
 
+// Each window closes before the next opens, so no write could do two of the jobs.
+pub spec fn are_apart(jobs: [Job]) -> Bool {
+  every j in 0..jobs.size {
+    every i in 0..j { jobs[i].closes <= jobs[j].opens }
+  }
+}
+
 pub data Booking { job: Job, turn: Turn }
 
 pub spec fn Booking.write(self) -> Write {

@@ -108,9 +108,19 @@ pub spec fn is_union(whole: [Span], first: [Span], second: [Span]) -> Bool {
   }
 }
 
+// The spans have two different settings for this pixel.
+pub spec fn disagree(spans: [Span], pixel: Pixel) -> Bool {
+  any first: Setting {
+    any second: Setting {
+      first != second and covers(spans, first, pixel) and covers(spans, second, pixel)
+    }
+  }
+}
+
 // Returns a track that has the new spans too. Spans may overlap if they agree.
 pub fn Track.merged(self, take added: List<Span>) -> Track fails Clash {
   claim if succeeds { is_union(result.spans, @spans, old added) }
+  claim if fails Clash { pixel } { disagree(@spans + old added, pixel) }
 
   added.sort_by_int(span => span.start)
   var merged = Track(), next = 0
@@ -149,6 +159,7 @@ spec fn Track.can_take(self, span: Span) -> Bool {
 fn Track.append(edit self, span: Span) fails Clash {
   proved require @can_take(span)
   claim if succeeds { is_union(@spans, old @spans, [span]) and @can_take(span) }
+  claim if fails Clash { pixel } { disagree(old @spans + [span], pixel) }
 
   if edit @spans.last() is some(last) and span.start <= last.end {
     if span.setting == last.setting {
