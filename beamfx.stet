@@ -58,6 +58,7 @@ pub fn weave(effects: [Effect], base: Registers, sheet: read Sheet? = none) -> L
     fails DoesNotFit {
   claim if succeeds { promise.delivers(result, effects, base, sheet) }
   claim if succeeds { promise.all_agree(effects, base) }
+  claim if promise.can_fit(effects, base, sheet) { succeeds }
 
   Woven { list, misfits } = weave_what_fits(effects, base, sheet)
   if not misfits.is_empty() { fail DoesNotFit { misfits } }
@@ -70,6 +71,12 @@ pub fn weave_what_fits(effects: [Effect], base: Registers, sheet: read Sheet? = 
   claim promise.delivers(result.list, weaver.accepted(effects, result.misfits), base, sheet)
   claim promise.all_agree(weaver.accepted(effects, result.misfits), base)
   claim weaver.are_named(result.misfits, effects)
+
+  // An effect is left out only if they can't all fit, and it can't join those kept before it.
+  claim if promise.can_fit(effects, base, sheet) { result.misfits.is_empty() }
+  claim every misfit in result.misfits {
+    weaver.had_to_go(misfit.index, effects, result.misfits, base, sheet)
+  }
 
   weaver.weave_what_fits(effects, base, sheet)
 }

@@ -105,3 +105,5 @@ pub proof fn turns_are_in_order(earlier: Turn, later: Turn) {
   require earlier < later
   claim position_of(earlier).is_before(position_of(later))
 }
+
+pub proof fn turn_has_its_number(turn: Turn) { claim turns_before(position_of(turn)) == turn }

@@ -4,9 +4,11 @@
 // wait, the next instruction takes the first turn that isn't before the wait's position. The
 // processor stops at the end of the list or of the frame.
 
+part proofs/processor
+
 import ./bus { Pixel, Position, TurnCount }
 import ./instructions { Instruction }
-import ./video { Registers, Setting }
+import ./video { Register, Registers, Setting }
 
 // A move, and the slot in which it's carried out.
 pub data Write { position: Position, setting: Setting }
@@ -35,6 +37,14 @@ pub spec fn registers_at(writes: [Write], start: Registers, pixel: Pixel) -> Reg
   last = writes.last() else return start
   earlier = registers_at(writes[..writes.size - 1], start, pixel)
   if last.position.first_pixel() <= pixel { earlier.after(last.setting) } else { earlier }
+}
+
+// Counts the writes to a register in the turns `start..end`.
+pub spec fn count_writes(writes: [Write], register: Int, start: Int, end: Int) -> Int {
+  writes.count(
+    write => write.setting.register() == register
+      and start <= bus.turns_before(write.position) < end
+  )
 }
 
 pub type Processor { pub readonly list: [Instruction], at: Size, pub readonly turn: TurnCount }
@@ -76,15 +86,6 @@ pub fn Processor.next_write(edit self) -> Write? {
 
   proof the_rest_is_dropped(@list, @at)
   none
-}
-
-proof fn the_rest_is_dropped(list: [Instruction], at: Size) {
-  require at <= list.size
-  claim if turn_after(list[..at]) == bus.turn_count {
-    turn_after(list) == bus.turn_count and writes_of(list) == writes_of(list[..at])
-  }
-
-  if at < list.size { the_rest_is_dropped(list[..list.size - 1], at) }
 }
 
 // Lists the writes that a list makes in one frame.

@@ -26,6 +26,11 @@ pub spec fn delivers(
   }
 }
 
+// Some list, however it was made, shows all these effects.
+pub spec fn can_fit(effects: [Effect], base: Registers, sheet: read Sheet?) -> Bool {
+  all_agree(effects, base) and any list: List<Instruction> { delivers(list, effects, base, sheet) }
+}
+
 // No hold is overruled by another, so `requested` has what each one asks for.
 pub spec fn all_agree(effects: [Effect], base: Registers) -> Bool {
   every pixel: Pixel {

@@ -38,6 +38,13 @@ pub spec fn are_apart(jobs: [Job]) -> Bool {
   }
 }
 
+// The jobs are for this register, and each has a write of its own to it within its window.
+pub spec fn are_done_by(jobs: [Job], register: Int, writes: [Write]) -> Bool {
+  are_apart(jobs) and every job in jobs {
+    processor.count_writes(writes, register, job.opens, job.closes) > 0
+  }
+}
+
 pub data Booking { job: Job, turn: Turn }
 
 pub spec fn Booking.write(self) -> Write {

@@ -52,6 +52,18 @@ pub spec fn are_named(misfits: [Misfit], effects: [Effect]) -> Bool {
   }
 }
 
+// No list could show this effect beside the accepted ones that come before it.
+pub spec fn had_to_go(
+  index: Size,
+  effects: [Effect],
+  misfits: [Misfit],
+  base: Registers,
+  sheet: read Sheet?,
+) -> Bool {
+  index < effects.size
+    and not promise.can_fit(accepted(effects[..index], misfits) + [effects[index]], base, sheet)
+}
+
 // Adds the effects to a plan in order, and leaves one out only if it doesn't fit beside those that
 // were kept before it.
 //
@@ -62,6 +74,10 @@ pub fn weave_what_fits(effects: [Effect], base: Registers, sheet: read Sheet?) -
   claim promise.delivers(result.list, accepted(effects, result.misfits), base, sheet)
   claim promise.all_agree(accepted(effects, result.misfits), base)
   claim are_named(result.misfits, effects)
+  claim result.misfits.is_empty() or not promise.can_fit(effects, base, sheet)
+  claim every misfit in result.misfits {
+    had_to_go(misfit.index, effects, result.misfits, base, sheet)
+  }
 
   var plan = Plan.blank(), kept = List<Size>(), misfits = List<Misfit>()
   var index = 0, batch_size = effects.size
@@ -69,13 +85,24 @@ pub fn weave_what_fits(effects: [Effect], base: Registers, sheet: read Sheet?) -
     invariant 0 <= index <= effects.size and are_named(misfits, effects[..index])
     invariant plan.effects == accepted(effects[..index], misfits)
     invariant plan.is_sound(base, sheet)
+    invariant if promise.can_fit(effects, base, sheet) {
+      misfits.is_empty() and (index == effects.size or (index == 0 and batch_size == effects.size))
+    }
+
+    invariant every misfit in misfits { had_to_go(misfit.index, effects, misfits, base, sheet) }
     invariant kept.is_empty() or plan.dependence is not none
 
     batch = effects[index..].first_items(batch_size)
     plan = plan.extended(batch, base, sheet) catch obstacle {
       if batch.size == 1 {
         misfit = obstacle.explain(effects, index, kept)
-        proof later_misfit_changes_nothing(effects[..index], misfits, misfit)
+        prove every i in 0..index + 1 {
+          accepted(effects[..i], misfits + [misfit]) == accepted(effects[..i], misfits)
+        } by {
+          later_misfit_changes_nothing(effects[..i], misfits, misfit)
+        }
+
+        prove batch == [effects[index]]
         misfits.push(misfit)
         index += 1
       }
@@ -146,6 +173,7 @@ spec fn Plan.is_sound(self, base: Registers, sheet: read Sheet?) -> Bool {
         and @jobs.size == video.register_count
         and (every register: Register {
           dependence.are_enough(@jobs[register], @tracks[register], base.get(register))
+            and dependence.are_needed(@jobs[register], @tracks[register], base.get(register))
         })
         and every register: Register { schedule.carry_out(@bookings, @jobs[register], register) }
     } else {
@@ -172,9 +200,28 @@ fn Plan.extended(self, effects: [Effect], base: Registers, sheet: read Sheet?) -
   }
 
   claim if succeeds { result.is_sound(base, sheet) }
+  claim if promise.can_fit(@effects + effects, base, sheet) { succeeds }
 
   added = track.spans_by_register(effects)
   is_touched = added.map(spans => not spans.is_empty())
+  prove every register: Register {
+    every pixel: bus.Pixel {
+      if track.disagree(@tracks[register].spans + added[register], pixel) {
+        not promise.all_agree(@effects + effects, base)
+      }
+    }
+  } by {
+    clash_is_real(
+      @tracks[register].spans,
+      @effects,
+      added[register],
+      effects,
+      base,
+      register,
+      pixel,
+    )
+  }
+
   tracks = merge_tracks(@tracks, added)
   prove every register: Register {
     track.are_asked(tracks[register].spans, @effects + effects, register)
@@ -196,6 +243,13 @@ fn Plan.extended(self, effects: [Effect], base: Registers, sheet: read Sheet?) -
 
   prove every register: Register {
     dependence.are_enough(jobs[register], tracks[register], base.get(register))
+      and dependence.are_needed(jobs[register], tracks[register], base.get(register))
+  }
+
+  prove every list: List<Instruction> {
+    if promise.delivers(list, @effects + effects, base, sheet) { are_all_done_by(jobs, list) }
+  } by {
+    any_right_list_does_the_jobs(list, @effects + effects, base, sheet, tracks, dependence, jobs)
   }
 
   bookings = book_all(jobs) catch missed { fail :missed(missed) }
@@ -213,8 +267,13 @@ fn book_all(jobs: [Frozen<List<Job>>]) -> List<Booking> fails schedule.Missed {
     every register, some_jobs in jobs { schedule.carry_out(result, some_jobs, register) }
   }
 
+  claim every list: List<Instruction> {
+    if are_all_done_by(jobs, list) { succeeds }
+  }
+
   var all_jobs = List<Job>()
   for done, some_jobs in jobs {
+    invariant all_jobs == joined(jobs[..done])
     invariant every register in 0..done {
       every job in jobs[register] { all_jobs.has(job) }
     }
@@ -226,7 +285,23 @@ fn book_all(jobs: [Frozen<List<Job>>]) -> List<Booking> fails schedule.Missed {
     all_jobs.extend(some_jobs)
   }
 
+  prove every list: List<Instruction> {
+    if are_all_done_by(jobs, list) { schedule.have_room(all_jobs) }
+  } by {
+    jobs_that_are_done_have_room(jobs, list)
+  }
+
   schedule.book(all_jobs)
+}
+
+spec fn are_all_done_by(jobs: [Frozen<List<Job>>], list: [Instruction]) -> Bool {
+  every register, some_jobs in jobs {
+    schedule.are_done_by(some_jobs, register, processor.writes_of(list))
+  }
+}
+
+spec fn joined(jobs: [Frozen<List<Job>>]) -> [Job] {
+  if jobs.size == 0 { [] } else { joined(jobs[..jobs.size - 1]) + jobs[jobs.size - 1].value }
 }
 
 // Fails with the clash that the beam would meet first.
@@ -239,6 +314,14 @@ fn merge_tracks(tracks: [Frozen<Track>], take added: List<List<track.Span>>) -> 
     }
   }
 
+  claim if fails {
+    any register: Register {
+      any pixel: bus.Pixel {
+        track.disagree(tracks[register].spans + added[register], pixel)
+      }
+    }
+  }
+
   var merged = copy tracks, clashes = List<(Register, bus.Pixel)>()
   for register, spans in take added {
     invariant merged.size == video.register_count
@@ -248,6 +331,10 @@ fn merge_tracks(tracks: [Frozen<Track>], take added: List<List<track.Span>>) -> 
 
     invariant if clashes.is_empty() {
       every done in 0..register { is_merge(merged[done], tracks[done], (old added)[done]) }
+    }
+
+    invariant every clash in clashes {
+      track.disagree(tracks[clash.0].spans + (old added)[clash.0], clash.1)
     }
 
     if spans.is_empty() { continue }

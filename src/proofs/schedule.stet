@@ -122,3 +122,28 @@ proof fn turns_are_counted_once(set: TurnSet, start: TurnCount, end: TurnCount) 
   require every turn in 0..start { not set.has(turn) }
   claim set.count_before(end) <= max(end - start, 0)
 }
+
+pub proof fn each_job_takes_a_write(
+  jobs: [Job],
+  register: Int,
+  writes: [Write],
+  start: Int,
+  end: Int,
+) {
+  require are_done_by(jobs, register, writes)
+  claim count_within(jobs, start, end) <= processor.count_writes(writes, register, start, end)
+
+  if jobs.last() is some(last) {
+    earlier = jobs[..jobs.size - 1]
+    prove jobs == earlier + [last]
+    if start <= last.opens and last.closes <= end {
+      each_job_takes_a_write(earlier, register, writes, start, last.opens)
+      prove count_within(earlier, start, end) == count_within(earlier, start, last.opens)
+      prove processor.count_writes(writes, register, start, last.opens)
+          + processor.count_writes(writes, register, last.opens, last.closes)
+        <= processor.count_writes(writes, register, start, end)
+    } else {
+      each_job_takes_a_write(earlier, register, writes, start, end)
+    }
+  }
+}

@@ -1,4 +1,5 @@
-// Why the list of a sound plan does what its effects ask.
+// Why the list of a sound plan does what its effects ask, and why no list could show effects that
+// a plan refuses.
 
 part of weaver
 
@@ -16,10 +17,16 @@ proof fn batch_is_accepted(effects: [Effect], misfits: [Misfit], start: Size) {
   }
 }
 
-proof fn track_has_request(plan: Plan, base: Registers, pixel: bus.Pixel, register: Register) {
-  require track.are_asked(plan.tracks[register].spans, plan.effects, register)
-  claim promise.requested(plan.effects, base, pixel).get(register)
-    == plan.tracks[register].setting_at(base.get(register), pixel)
+proof fn track_has_request(
+  asked: Track,
+  effects: [Effect],
+  base: Registers,
+  pixel: bus.Pixel,
+  register: Register,
+) {
+  require track.are_asked(asked.spans, effects, register)
+  claim promise.requested(effects, base, pixel).get(register)
+    == asked.setting_at(base.get(register), pixel)
 }
 
 proof fn pixel_gets_request(
@@ -42,7 +49,7 @@ proof fn pixel_gets_request(
   prove every each: Register {
     wanted.get(each) == plan.tracks[each].setting_at(base.get(each), pixel)
   } by {
-    track_has_request(plan, base, pixel, each)
+    track_has_request(plan.tracks[each], plan.effects, base, pixel, each)
   }
 
   if plan.dependence is some(dependence) {
@@ -83,6 +90,177 @@ proof fn sound_plan_delivers(plan: Plan, list: [Instruction], base: Registers, s
       }
     }
   } by {
-    track_has_request(plan, base, pixel, setting.register())
+    track_has_request(
+      plan.tracks[setting.register()],
+      plan.effects,
+      base,
+      pixel,
+      setting.register(),
+    )
+  }
+}
+
+proof fn clash_is_real(
+  spans: [track.Span],
+  effects: [Effect],
+  more_spans: [track.Span],
+  more_effects: [Effect],
+  base: Registers,
+  register: Register,
+  pixel: bus.Pixel,
+) {
+  require track.are_asked(spans, effects, register),
+    track.are_asked(more_spans, more_effects, register)
+  require track.disagree(spans + more_spans, pixel)
+  claim not promise.all_agree(effects + more_effects, base)
+
+  prove every setting: Setting {
+    if track.covers(spans + more_spans, setting, pixel) {
+      setting.register() == register and effect.asks(effects + more_effects, setting, pixel)
+    }
+  }
+}
+
+// Whatever the last frame left, the list gives the register its value at each marked pixel.
+spec fn follows(list: [Instruction], dependence: Dependence, asked: Track, base: Setting) -> Bool {
+  every pixel: bus.Pixel {
+    every start: Registers {
+      if dependence.is_marked(base, pixel) {
+        processor.registers_at(processor.writes_of(list), start, pixel).get(base.register())
+          == asked.setting_at(base, pixel)
+      }
+    }
+  }
+}
+
+proof fn any_right_list_does_the_jobs(
+  list: [Instruction],
+  effects: [Effect],
+  base: Registers,
+  sheet: read Sheet?,
+  tracks: [Frozen<Track>],
+  dependence: Dependence,
+  jobs: [Frozen<List<Job>>],
+) {
+  require tracks.size == video.register_count, jobs.size == video.register_count
+  require every register: Register { track.are_asked(tracks[register].spans, effects, register) }
+  require dependence.describes(tracks, base, sheet)
+  require every register: Register {
+    dependence.are_needed(jobs[register], tracks[register], base.get(register))
+  }
+
+  require promise.delivers(list, effects, base, sheet)
+  claim are_all_done_by(jobs, list)
+
+  prove every pixel: bus.Pixel {
+    every register: Register {
+      promise.requested(effects, base, pixel).get(register)
+        == tracks[register].setting_at(base.get(register), pixel)
+    }
+  } by {
+    track_has_request(tracks[register], effects, base, pixel, register)
+  }
+
+  prove every pixel: bus.Pixel {
+    every register: Register {
+      dependence.is_marked(base.get(register), pixel)
+        == video.depends_on(pixel, register, promise.requested(effects, base, pixel), sheet)
+    }
+  } by {
+    dependence.marks_are_exact(
+      tracks,
+      base,
+      sheet,
+      promise.requested(effects, base, pixel),
+      pixel,
+      register,
+    )
+  }
+
+  prove every register: Register {
+    follows(list, dependence, tracks[register], base.get(register))
+  }
+
+  prove every register: Register {
+    schedule.are_done_by(jobs[register], register, processor.writes_of(list))
+  } by {
+    needed_jobs_are_done(list, dependence, tracks[register], base.get(register), jobs[register])
+  }
+}
+
+proof fn needed_jobs_are_done(
+  list: [Instruction],
+  dependence: Dependence,
+  asked: Track,
+  base: Setting,
+  jobs: [Job],
+) {
+  spec register = base.register()
+
+  require follows(list, dependence, asked, base), dependence.are_needed(jobs, asked, base)
+
+  claim schedule.are_done_by(jobs, register, processor.writes_of(list))
+
+  // The last frame could have left either of these, so no list can count on one.
+  zeros = Registers {}
+  ones = Registers { colors: [1; video.ink_count], scroll_x: [1, 1], scroll_y: [1, 1], view: 1 }
+  prove zeros.get(register) != ones.get(register)
+  prove every pixel: bus.Pixel {
+    if dependence.is_marked(base, pixel) {
+      processor.count_writes(processor.writes_of(list), register, 0, bus.turns_seen_by(pixel)) > 0
+    }
+  } by {
+    processor.first_value_needs_write(list, zeros, register, pixel)
+    processor.first_value_needs_write(list, ones, register, pixel)
+  }
+
+  prove every first: bus.Pixel {
+    every second: bus.Pixel {
+      if dependence.is_marked(base, first)
+          and dependence.is_marked(base, second)
+          and asked.setting_at(base, first) != asked.setting_at(base, second)
+          and bus.turns_seen_by(first) <= bus.turns_seen_by(second) {
+        processor.count_writes(
+          processor.writes_of(list),
+          register,
+          bus.turns_seen_by(first),
+          bus.turns_seen_by(second),
+        ) > 0
+      }
+    }
+  } by {
+    processor.changes_need_writes(list, zeros, register, first, second)
+  }
+}
+
+proof fn jobs_that_are_done_have_room(jobs: [Frozen<List<Job>>], list: [Instruction]) {
+  require are_all_done_by(jobs, list)
+  claim schedule.have_room(joined(jobs))
+
+  prove every start: bus.TurnCount {
+    every end: bus.TurnCount {
+      schedule.count_within(joined(jobs), start, end) <= max(end - start, 0)
+    }
+  } by {
+    jobs_take_writes(jobs, list, start, end)
+    processor.a_turn_has_one_write(list, jobs.size, start, end)
+  }
+}
+
+proof fn jobs_take_writes(jobs: [Frozen<List<Job>>], list: [Instruction], start: Int, end: Int) {
+  spec writes = processor.writes_of(list)
+
+  require are_all_done_by(jobs, list)
+
+  claim schedule.count_within(joined(jobs), start, end)
+    <= processor.count_writes_below(writes, jobs.size, start, end)
+
+  if jobs.size > 0 {
+    last = jobs.size - 1
+    jobs_take_writes(jobs[..last], list, start, end)
+    schedule.each_job_takes_a_write(jobs[last], last, writes, start, end)
+    prove processor.count_writes_below(writes, jobs.size, start, end)
+      == processor.count_writes_below(writes, last, start, end)
+        + processor.count_writes(writes, last, start, end)
   }
 }
