@@ -56,6 +56,8 @@ pub DoesNotFit is Shown {
 // changes.
 pub fn weave(effects: [Effect], base: Registers, sheet: read Sheet? = none) -> List<Instruction>
     fails DoesNotFit {
+  claim never panics
+  claim terminates
   claim if succeeds { promise.delivers(result, effects, base, sheet) }
   claim if succeeds { promise.all_agree(effects, base) }
   claim if promise.can_fit(effects, base, sheet) { succeeds }
@@ -67,7 +69,10 @@ pub fn weave(effects: [Effect], base: Registers, sheet: read Sheet? = none) -> L
 
 // Like `weave`, but carries on without the effects that don't fit. Earlier ones have priority.
 pub fn weave_what_fits(effects: [Effect], base: Registers, sheet: read Sheet? = none) -> Woven {
-  // Each effect is either shown whole, or left out whole and reported by name.
+  claim never panics
+  claim terminates
+
+  // Each effect is either shown whole, or left out whole and reported by name and screen line.
   claim promise.delivers(result.list, weaver.accepted(effects, result.misfits), base, sheet)
   claim promise.all_agree(weaver.accepted(effects, result.misfits), base)
   claim weaver.are_named(result.misfits, effects)

@@ -92,6 +92,9 @@ pub fn book(take jobs: List<Job>) -> List<Booking> fails Missed {
   }
 
   claim if have_room(old jobs) { succeeds }
+  claim if fails Missed { deadline, .. } {
+    any job in old jobs { job.closes == deadline }
+  }
 
   spec has_room = have_room(jobs)
   jobs.sort_by_int(job => job.opens)

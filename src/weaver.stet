@@ -43,11 +43,12 @@ pub spec fn accepted(effects: [Effect], misfits: [Misfit]) -> [Effect] {
   if misfits.any(misfit => misfit.index == effects.size - 1) { earlier } else { earlier + [last] }
 }
 
-// Each misfit is one of the effects and has its name, and they're in order.
+// The misfits are in order, and each has the name of its effect and a line of the screen.
 pub spec fn are_named(misfits: [Misfit], effects: [Effect]) -> Bool {
   every j, misfit in misfits {
     misfit.index < effects.size
       and misfit.name == effects[misfit.index].name
+      and 0 <= misfit.line < bus.height
       and every i in 0..j { misfits[i].index < misfit.index }
   }
 }
@@ -82,6 +83,9 @@ pub fn weave_what_fits(effects: [Effect], base: Registers, sheet: read Sheet?) -
   var plan = Plan.blank(), kept = List<Size>(), misfits = List<Misfit>()
   var index = 0, batch_size = effects.size
   while index < effects.size {
+    decreases (effects.size - index, batch_size)
+    invariant batch_size >= 1 or effects.is_empty()
+    invariant every earlier in kept { earlier < effects.size }
     invariant 0 <= index <= effects.size and are_named(misfits, effects[..index])
     invariant plan.effects == accepted(effects[..index], misfits)
     invariant plan.is_sound(base, sheet)
@@ -90,7 +94,7 @@ pub fn weave_what_fits(effects: [Effect], base: Registers, sheet: read Sheet?) -
     }
 
     invariant every misfit in misfits { had_to_go(misfit.index, effects, misfits, base, sheet) }
-    invariant kept.is_empty() or plan.dependence is not none
+    invariant if kept.is_empty() { plan.effects.is_empty() } else { plan.dependence is not none }
 
     batch = effects[index..].first_items(batch_size)
     plan = plan.extended(batch, base, sheet) catch obstacle {
@@ -118,6 +122,7 @@ pub fn weave_what_fits(effects: [Effect], base: Registers, sheet: read Sheet?) -
   }
 
   if kept.is_empty() {
+    proof base_can_fit(base, sheet)
     plan = plan.extended([], base, sheet) catch _ { panic("the base fits in the blank lines") }
   }
 
@@ -128,9 +133,15 @@ pub fn weave_what_fits(effects: [Effect], base: Registers, sheet: read Sheet?) -
 
 type Obstacle = clash(Register, bus.Pixel) | missed(schedule.Missed)
 
+spec fn Obstacle.is_on_screen(self) -> Bool {
+  if self is :missed(missed) { missed.deadline >= bus.turns_seen_by(0) } else { true }
+}
+
 fn Obstacle.explain(self, effects: [Effect], index: Size, kept: [Size]) -> Misfit {
   require index < effects.size
+  proved require @is_on_screen()
   claim result.index == index and result.name == effects[index].name
+  claim 0 <= result.line < bus.height
 
   name = effects[index].name
   match self {
@@ -201,6 +212,7 @@ fn Plan.extended(self, effects: [Effect], base: Registers, sheet: read Sheet?) -
 
   claim if succeeds { result.is_sound(base, sheet) }
   claim if promise.can_fit(@effects + effects, base, sheet) { succeeds }
+  claim if fails obstacle { obstacle.is_on_screen() }
 
   added = track.spans_by_register(effects)
   is_touched = added.map(spans => not spans.is_empty())
@@ -271,6 +283,12 @@ fn book_all(jobs: [Frozen<List<Job>>]) -> List<Booking> fails schedule.Missed {
     if are_all_done_by(jobs, list) { succeeds }
   }
 
+  claim if fails missed {
+    any some_jobs in jobs {
+      any job in some_jobs { job.closes == missed.deadline }
+    }
+  }
+
   var all_jobs = List<Job>()
   for done, some_jobs in jobs {
     invariant all_jobs == joined(jobs[..done])
@@ -314,6 +332,7 @@ fn merge_tracks(tracks: [Frozen<Track>], take added: List<List<track.Span>>) -> 
     }
   }
 
+  claim if fails obstacle { obstacle is :clash(_, _) }
   claim if fails {
     any register: Register {
       any pixel: bus.Pixel {
