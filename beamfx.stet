@@ -95,4 +95,14 @@ pub fn encode(list: [Instruction]) -> List<u8> { instructions.encode(list) }
 pub fn decode(bytes: [u8]) -> List<Instruction> fails BadList { instructions.decode(bytes) }
 
 // Lists the writes that a list makes in one frame, each with its bus slot.
-pub fn timeline(list: [Instruction]) -> List<Write> { processor.timeline(list) }
+pub fn timeline(list: [Instruction]) -> List<Write> {
+  // No two writes share a bus slot, and none takes a fetch's.
+  claim every write in result { not write.position.is_fetch() }
+  claim every i in 0..result.size {
+    every j in 0..i { result[j].position != result[i].position }
+  }
+
+  claim result == processor.writes_of(list)
+
+  processor.timeline(list)
+}

@@ -119,6 +119,10 @@ pub fn Sheet.new() -> Sheet { Sheet { inks: List.filled(sheet_size * sheet_size,
 
 // Makes a sheet from the ink for each column and row.
 pub fn Sheet.painted_by(ink_at: fn(Int, Int) -> Ink) -> Sheet {
+  claim every x in 0..sheet_size {
+    every y in 0..sheet_size { result.get(x, y) == ink_at(x, y) }
+  }
+
   Sheet {
     inks: List.filled_by(sheet_size * sheet_size, i => ink_at(i % sheet_size, i / sheet_size)),
   }
@@ -126,7 +130,17 @@ pub fn Sheet.painted_by(ink_at: fn(Int, Int) -> Ink) -> Sheet {
 
 pub fn Sheet.get(self, x: Int, y: Int) -> Ink { @inks[index_of(x, y)] }
 
-pub fn Sheet.set(edit self, x: Int, y: Int, ink: Ink) { @inks[index_of(x, y)] = ink }
+pub fn Sheet.set(edit self, x: Int, y: Int, ink: Ink) {
+  // The sheet repeats in every direction, and otherwise each column and row has an ink of its own.
+  claim every column: Int {
+    every row: Int {
+      is_same = (column - x) % sheet_size == 0 and (row - y) % sheet_size == 0
+      @get(column, row) == if is_same { ink } else { (old self).get(column, row) }
+    }
+  }
+
+  @inks[index_of(x, y)] = ink
+}
 
 fn index_of(x: Int, y: Int) -> Size {
   y.floor_mod(sheet_size) * sheet_size + x.floor_mod(sheet_size)
