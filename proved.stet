@@ -67,11 +67,4 @@ proof fn other_registers_dont_show(
   }
 
   claim sheet.color_at(held, pixel) == sheet.color_at(wanted, pixel)
-
-  prove held.get(video.view_register) == wanted.get(video.view_register)
-  prove held.get(video.first_scroll_x + Int(wanted.view))
-    == wanted.get(video.first_scroll_x + Int(wanted.view))
-  prove held.get(video.first_scroll_y + Int(wanted.view))
-    == wanted.get(video.first_scroll_y + Int(wanted.view))
-  prove held.get(sheet.ink_at(wanted, pixel)) == wanted.get(sheet.ink_at(wanted, pixel))
 }

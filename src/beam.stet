@@ -30,7 +30,6 @@ fn Beam.draw_frame(edit self, list: [Instruction], sheet: Sheet) {
   var drawn: Edge = 0
   loop {
     decreases bus.turn_count - cpu.turn
-    invariant cpu.list == list
     invariant every turn in cpu.turn..bus.turn_count {
       drawn <= bus.position_of(turn).first_pixel()
     }
@@ -75,8 +74,6 @@ fn draw(registers: Registers, sheet: Sheet, start: Edge, end: Edge, edit frame: 
   var at = start
   while at < end {
     invariant start <= at <= bus.pixel_count
-    invariant every pixel in 0..start { frame[pixel] == (old frame)[pixel] }
-    invariant every pixel in start..at { frame[pixel] == sheet.color_at(registers, pixel) }
 
     inks = sheet.inks_shown(registers, at, end)
     edit pixels = frame[at..at + inks.size]

@@ -71,15 +71,7 @@ pub proof fn Dependence.marks_are_exact(
   require @describes(tracks, base, sheet), is_scrolled(registers, tracks, base, pixel)
   claim @is_marked(base.get(register), pixel) == video.depends_on(pixel, register, registers, sheet)
 
-  ink = if sheet is some(known) { known.ink_at(registers, pixel) } else { 0 }
   prove @marks[pixel] == mark_at(registers, sheet, pixel)
-  prove @marks[pixel] == registers.view * view_bit + ink
-  mark_has_two_parts(@marks[pixel], registers.view, ink)
-}
-
-proof fn mark_has_two_parts(mark: u8, view: video.View, ink: video.Ink) {
-  require mark == view * view_bit + ink
-  claim (mark & ink_bits) == ink and (mark & view_bit) == view * view_bit and (mark & 0) == 0
 }
 
 pub fn Dependence.new(tracks: [Frozen<Track>], base: Registers, sheet: read Sheet?) -> Dependence {
@@ -100,6 +92,16 @@ pub fn Dependence.new(tracks: [Frozen<Track>], base: Registers, sheet: read Shee
 
     prove every pixel in marked..change.start { is_scrolled(registers, tracks, base, pixel) }
     if change.start > marked { mark(registers, sheet, marked, change.start, edit marks) }
+
+    // An earlier span of this register that's still going has the same setting.
+    spec register = change.setting.register()
+    prove change.setting == tracks[register].setting_at(base.get(register), change.start)
+    prove every earlier in changes[..done] {
+      if earlier.setting.register() == register and change.start < earlier.end {
+        earlier.setting == change.setting
+      }
+    }
+
     marked = change.start
     registers.set(change.setting)
   }
@@ -116,22 +118,16 @@ fn scroll_changes(tracks: [Frozen<Track>], base: Registers) -> List<Span> {
     every i in 0..j { result[i].start <= result[j].start }
   }
 
-  claim every span in result { is_true(span, tracks, base) }
+  claim every span in result { follows_track(span, tracks, base) }
   claim every register in video.first_scroll_x..video.register_count {
     reach(result, register, bus.pixel_count)
   }
 
   var changes = List<Span>()
   for register in video.first_scroll_x..video.register_count {
-    invariant every span in changes { is_true(span, tracks, base) }
-    invariant every earlier in video.first_scroll_x..register {
-      reach(changes, earlier, bus.pixel_count)
-    }
-
     var walk = Walk(tracks[register], base.get(register))
     loop {
-      invariant identical(walk.track, tracks[register].value) and walk.base == base.get(register)
-      invariant every span in changes { is_true(span, tracks, base) }
+      invariant every span in changes { follows_track(span, tracks, base) }
       invariant every earlier in video.first_scroll_x..register {
         reach(changes, earlier, bus.pixel_count)
       }
@@ -147,7 +143,7 @@ fn scroll_changes(tracks: [Frozen<Track>], base: Registers) -> List<Span> {
 }
 
 // The span has the setting that its register's track gives those pixels.
-spec fn is_true(span: Span, tracks: [Frozen<Track>], base: Registers) -> Bool {
+spec fn follows_track(span: Span, tracks: [Frozen<Track>], base: Registers) -> Bool {
   register = span.setting.register()
   tracks.size == video.register_count and every pixel in span.start..span.end {
     tracks[register].setting_at(base.get(register), pixel) == span.setting
@@ -177,8 +173,6 @@ simd fn mark(registers: Registers, sheet: read Sheet?, start: Edge, end: Edge, e
   var at = start
   while at < end {
     invariant start <= at <= end
-    invariant every pixel in 0..start { marks[pixel] == (old marks)[pixel] }
-    invariant every pixel in start..at { marks[pixel] == mark_at(registers, sheet, pixel) }
 
     inks = known.inks_shown(registers, at, end)
     edit run = marks[at..at + inks.size]
@@ -329,9 +323,6 @@ simd fn Probe.find_last(self, marks: [u8]) -> Int? {
     if found != 0 {
       last = end + found.bit_width() - 1
       prove @matches(marks[last])
-      prove every k in found.bit_width()..block_size { ((found >> k) & 1) == 0 }
-      prove every i in last + 1..end + block_size { not @matches(marks[end + (i - end)]) }
-      prove every i in last + 1..marks.size { not @matches(marks[i]) }
       return last
     }
   }

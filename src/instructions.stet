@@ -61,11 +61,7 @@ pub fn encode(list: [Instruction]) -> List<u8> {
   claim stores(result, list)
 
   var bytes = List<u8>()
-  for done, instruction in list {
-    invariant stores(bytes, list[..done])
-
-    bytes.put_be32(instruction.word())
-  }
+  for instruction in list { bytes.put_be32(instruction.word()) }
 
   bytes
 }

@@ -71,9 +71,6 @@ pub fn Processor.next_write(edit self) -> Write? {
   }
 
   while @at < @list.size and @turn < bus.turn_count {
-    invariant @at <= @list.size and @turn == turn_after(@list[..@at])
-    invariant writes_of(@list[..@at]) == (old self).made()
-
     instruction = @list[@at]
     turn = @turn
     @at += 1

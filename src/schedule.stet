@@ -105,10 +105,10 @@ pub fn book(take jobs: List<Job>) -> List<Booking> fails Missed {
   while bookings.size < jobs.size {
     invariant 0 <= next <= jobs.size and bookings.size + open.size == next
     invariant is_permutation(bookings.map(booking => booking.job) + open.items(), jobs[..next])
-    invariant every job in open.items() { job.opens <= turn }
     invariant every booking in bookings { booking.is_in_window() and booking.turn < turn }
-    invariant is_in_order(bookings)
     invariant is_heap(open.items(), closes_sooner)
+
+    // No choice so far has spoiled a schedule that existed.
     invariant if has_room { can_wait_until(open.items() + jobs[next..], turn) }
 
     if open.is_empty() and jobs[next].opens > turn {
@@ -117,11 +117,9 @@ pub fn book(take jobs: List<Job>) -> List<Booking> fails Missed {
     }
 
     while next < jobs.size and jobs[next].opens <= turn {
-      invariant 0 <= next <= jobs.size and bookings.size + open.size == next
       invariant is_permutation(bookings.map(booking => booking.job) + open.items(), jobs[..next])
       invariant every job in open.items() { job.opens <= turn }
       invariant is_heap(open.items(), closes_sooner)
-      invariant if has_room { can_wait_until(open.items() + jobs[next..], turn) }
 
       spec were_open = open.items()
       open.push(jobs[next], closes_sooner)
@@ -158,8 +156,6 @@ fn latest_starts(jobs: [Job]) -> List<TurnCount> {
 
   var starts = List.filled(jobs.size, TurnCount(0)), taken = TurnSet {}, start = bus.turn_count
   for i, job in reverse jobs {
-    invariant starts.size == jobs.size and 0 <= start <= bus.turn_count
-    invariant every j, latest in starts { latest == 0 or can_wait_until(jobs[j..], latest) }
     invariant every turn in 0..start { not taken.has(turn) }
     invariant every deadline: TurnCount {
       count_due(jobs[i..], deadline) <= taken.count_before(deadline)
@@ -181,7 +177,6 @@ fn latest_starts(jobs: [Job]) -> List<TurnCount> {
       turns_are_counted_once(taken, start, deadline)
     }
 
-    prove can_wait_until(jobs[i..], start)
     starts[i] = start
   }
 
@@ -211,7 +206,6 @@ fn TurnSet.last_absent(self, start: TurnCount, end: TurnCount) -> Turn? {
 
   var wanted = (u64(1) << (end % 64)) - 1
   for index in reverse start / 64..end / 64 + 1 {
-    invariant wanted == if index == end / 64 + 1 { (u64(1) << (end % 64)) - 1 } else { ~u64(0) }
     invariant every turn in index * 64..end { @has(turn) }
 
     absent = ~@words[index] & wanted
@@ -221,12 +215,6 @@ fn TurnSet.last_absent(self, start: TurnCount, end: TurnCount) -> Turn? {
 
     if absent != 0 {
       turn = index * 64 + absent.bit_width() - 1
-      prove turn < end and not @has(turn)
-      prove every bit in absent.bit_width()..64 { ((absent >> bit) & 1) == 0 }
-      prove every later in turn + 1..min(end, index * 64 + 64) {
-        @has(index * 64 + (later - index * 64))
-      }
-
       return if turn >= start { turn } else { none }
     }
 

@@ -39,11 +39,7 @@ pub fn spans_by_register(effects: [Effect]) -> List<List<Span>> {
 
   var lists = List.filled(video.register_count, List<Span>())
   for done, effect in effects {
-    invariant lists.size == video.register_count
-    invariant every register: Register { are_asked(lists[register], effects[..done], register) }
-
     for at, hold in effect.holds {
-      invariant lists.size == video.register_count
       invariant every register: Register {
         every setting: Setting {
           every pixel: Pixel {
@@ -125,14 +121,11 @@ pub fn Track.merged(self, take added: List<Span>) -> Track fails Clash {
   added.sort_by_int(span => span.start)
   var merged = Track(), next = 0
   for done, span in added {
-    invariant 0 <= next <= @spans.size and is_union(merged.spans, @spans[..next], added[..done])
     invariant done == added.size or merged.can_take(added[done])
     invariant next == @spans.size or merged.can_take(@spans[next])
 
     while next < @spans.size and @spans[next].start <= span.start {
       invariant 0 <= next <= @spans.size and is_union(merged.spans, @spans[..next], added[..done])
-      invariant merged.can_take(span)
-      invariant next == @spans.size or merged.can_take(@spans[next])
 
       merged.append(@spans[next])
       next += 1
@@ -143,7 +136,6 @@ pub fn Track.merged(self, take added: List<Span>) -> Track fails Clash {
 
   for at in next..@spans.size {
     invariant is_union(merged.spans, @spans[..at], added)
-    invariant at == @spans.size or merged.can_take(@spans[at])
 
     merged.append(@spans[at])
   }

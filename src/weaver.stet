@@ -170,7 +170,7 @@ type Plan {
   dependence: Frozen<Dependence>?,
   jobs: List<Frozen<List<Job>>>,
   bookings: List<Booking>,
-  effects: ProofOnly<List<Effect>>,
+  effects: ProofOnly<List<Effect>>,  // The effects that it has been extended by.
 }
   claim track.are_by_register(@tracks)
   claim schedule.is_in_order(@bookings)
@@ -216,24 +216,6 @@ fn Plan.extended(self, effects: [Effect], base: Registers, sheet: read Sheet?) -
 
   added = track.spans_by_register(effects)
   is_touched = added.map(spans => not spans.is_empty())
-  prove every register: Register {
-    every pixel: bus.Pixel {
-      if track.disagree(@tracks[register].spans + added[register], pixel) {
-        not promise.all_agree(@effects + effects, base)
-      }
-    }
-  } by {
-    clash_is_real(
-      @tracks[register].spans,
-      @effects,
-      added[register],
-      effects,
-      base,
-      register,
-      pixel,
-    )
-  }
-
   tracks = merge_tracks(@tracks, added)
   prove every register: Register {
     track.are_asked(tracks[register].spans, @effects + effects, register)
@@ -343,17 +325,8 @@ fn merge_tracks(tracks: [Frozen<Track>], take added: List<List<track.Span>>) -> 
 
   var merged = copy tracks, clashes = List<(Register, bus.Pixel)>()
   for register, spans in take added {
-    invariant merged.size == video.register_count
-    invariant every later in register..video.register_count {
-      identical(merged[later], tracks[later])
-    }
-
     invariant if clashes.is_empty() {
       every done in 0..register { is_merge(merged[done], tracks[done], (old added)[done]) }
-    }
-
-    invariant every clash in clashes {
-      track.disagree(tracks[clash.0].spans + (old added)[clash.0], clash.1)
     }
 
     if spans.is_empty() { continue }

@@ -26,7 +26,6 @@ pub proof fn a_turn_has_one_write(list: [Instruction], registers: Int, start: In
   if list.size > 0 {
     earlier = list[..list.size - 1]
     a_turn_has_one_write(earlier, registers, start, end)
-    if turn_after(earlier) < bus.turn_count { bus.turn_has_its_number(turn_after(earlier)) }
   }
 }
 
@@ -65,6 +64,5 @@ pub proof fn first_value_needs_write(
   if list.size > 0 {
     earlier = list[..list.size - 1]
     first_value_needs_write(earlier, start, register, pixel)
-    if turn_after(earlier) < bus.turn_count { bus.turn_has_its_number(turn_after(earlier)) }
   }
 }

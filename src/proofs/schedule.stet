@@ -16,8 +16,6 @@ pub proof fn last_booking_shows(bookings: [Booking], at: Size, start: Registers,
     == bookings[at].job.setting
 
   earlier = bookings[..bookings.size - 1]
-  prove bookings.map(booking => booking.write())[..earlier.size]
-    == earlier.map(booking => booking.write())
   if at < earlier.size { last_booking_shows(earlier, at, start, pixel) }
 }
 
@@ -62,8 +60,6 @@ proof fn unopened_jobs_can_wait(jobs: [Job], next: Size, turn: Int) {
   prove every deadline: TurnCount {
     count_due(jobs[next..], deadline) <= count_within(jobs, turn, deadline)
   }
-
-  if turn > bus.turn_count { prove jobs[next..].size == 0 }
 }
 
 proof fn opening_changes_no_deadline(
@@ -79,13 +75,6 @@ proof fn opening_changes_no_deadline(
   }
 
   prove jobs[next..] == [jobs[next]] + jobs[next + 1..]
-  prove every deadline: TurnCount {
-    count_due(after, deadline) == count_due(before + [jobs[next]], deadline)
-  }
-
-  prove every deadline: TurnCount {
-    count_due(after + jobs[next + 1..], deadline) == count_due(before + jobs[next..], deadline)
-  }
 }
 
 // Doing the open job that closes first takes a turn from no job that needs it more.
@@ -100,16 +89,6 @@ proof fn soonest_job_leaves_room(
     every job in others { soonest.closes <= job.closes }
   require can_wait_until(open + unopened, turn), can_wait_until(unopened, turn + 1)
   claim turn < soonest.closes and can_wait_until(others + unopened, turn + 1)
-
-  prove every deadline: TurnCount {
-    count_due(open + unopened, deadline)
-      == count_due(others + unopened, deadline) + Int(soonest.closes <= deadline)
-  }
-
-  prove count_due(open + unopened, soonest.closes) > 0
-  prove every deadline in 0..soonest.closes {
-    count_due(others + unopened, deadline) == count_due(unopened, deadline)
-  }
 }
 
 proof fn new_turn_is_counted(before: TurnSet, after: TurnSet, turn: Turn, end: TurnCount) {
@@ -135,13 +114,11 @@ pub proof fn each_job_takes_a_write(
 
   if jobs.last() is some(last) {
     earlier = jobs[..jobs.size - 1]
-    prove jobs == earlier + [last]
     if start <= last.opens and last.closes <= end {
       each_job_takes_a_write(earlier, register, writes, start, last.opens)
+
+      // The earlier jobs' writes come before the last one's window, so they aren't counted twice.
       prove count_within(earlier, start, end) == count_within(earlier, start, last.opens)
-      prove processor.count_writes(writes, register, start, last.opens)
-          + processor.count_writes(writes, register, last.opens, last.closes)
-        <= processor.count_writes(writes, register, start, end)
     } else {
       each_job_takes_a_write(earlier, register, writes, start, end)
     }

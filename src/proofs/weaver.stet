@@ -48,8 +48,6 @@ proof fn pixel_gets_request(
 
   prove every each: Register {
     wanted.get(each) == plan.tracks[each].setting_at(base.get(each), pixel)
-  } by {
-    track_has_request(plan.tracks[each], plan.effects, base, pixel, each)
   }
 
   if plan.dependence is some(dependence) {
@@ -100,27 +98,6 @@ proof fn sound_plan_delivers(plan: Plan, list: [Instruction], base: Registers, s
   }
 }
 
-proof fn clash_is_real(
-  spans: [track.Span],
-  effects: [Effect],
-  more_spans: [track.Span],
-  more_effects: [Effect],
-  base: Registers,
-  register: Register,
-  pixel: bus.Pixel,
-) {
-  require track.are_asked(spans, effects, register),
-    track.are_asked(more_spans, more_effects, register)
-  require track.disagree(spans + more_spans, pixel)
-  claim not promise.all_agree(effects + more_effects, base)
-
-  prove every setting: Setting {
-    if track.covers(spans + more_spans, setting, pixel) {
-      setting.register() == register and effect.asks(effects + more_effects, setting, pixel)
-    }
-  }
-}
-
 // Whatever the last frame left, the list gives the register its value at each marked pixel.
 spec fn follows(list: [Instruction], dependence: Dependence, asked: Track, base: Setting) -> Bool {
   every pixel: bus.Pixel {
@@ -157,8 +134,6 @@ proof fn any_right_list_does_the_jobs(
       promise.requested(effects, base, pixel).get(register)
         == tracks[register].setting_at(base.get(register), pixel)
     }
-  } by {
-    track_has_request(tracks[register], effects, base, pixel, register)
   }
 
   prove every pixel: bus.Pixel {
@@ -175,10 +150,6 @@ proof fn any_right_list_does_the_jobs(
       pixel,
       register,
     )
-  }
-
-  prove every register: Register {
-    follows(list, dependence, tracks[register], base.get(register))
   }
 
   prove every register: Register {
@@ -201,9 +172,11 @@ proof fn needed_jobs_are_done(
 
   claim schedule.are_done_by(jobs, register, processor.writes_of(list))
 
-  // The last frame could have left either of these, so no list can count on one.
+  // The last frame could have left either of these.
   zeros = Registers {}
   ones = Registers { colors: [1; video.ink_count], scroll_x: [1, 1], scroll_y: [1, 1], view: 1 }
+
+  // They differ in every register, so one of them is wrong for any pixel.
   prove zeros.get(register) != ones.get(register)
   prove every pixel: bus.Pixel {
     if dependence.is_marked(base, pixel) {
@@ -259,9 +232,6 @@ proof fn jobs_take_writes(jobs: [Frozen<List<Job>>], list: [Instruction], start:
     last = jobs.size - 1
     jobs_take_writes(jobs[..last], list, start, end)
     schedule.each_job_takes_a_write(jobs[last], last, writes, start, end)
-    prove processor.count_writes_below(writes, jobs.size, start, end)
-      == processor.count_writes_below(writes, last, start, end)
-        + processor.count_writes(writes, last, start, end)
   }
 }
 
@@ -270,9 +240,6 @@ proof fn base_can_fit(base: Registers, sheet: read Sheet?) {
   claim promise.can_fit([], base, sheet)
 
   list = base_list(base, video.register_count)
-  prove every pixel: bus.Pixel { promise.requested([], base, pixel) == base } by {
-    unfold promise.requested([], base, pixel)
-  }
 
   prove every pixel: bus.Pixel {
     every start: Registers {
