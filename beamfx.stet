@@ -61,6 +61,7 @@ pub fn weave(effects: [Effect], base: Registers, sheet: read Sheet? = none) -> L
   claim if succeeds { promise.delivers(result, effects, base, sheet) }
   claim if succeeds { promise.all_agree(effects, base) }
   claim if promise.can_fit(effects, base, sheet) { succeeds }
+  claim if fails DoesNotFit { misfits } { misfits == weave_what_fits(effects, base, sheet).misfits }
 
   Woven { list, misfits } = weave_what_fits(effects, base, sheet)
   if not misfits.is_empty() { fail DoesNotFit { misfits } }
