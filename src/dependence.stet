@@ -74,7 +74,11 @@ pub proof fn Dependence.marks_are_exact(
   prove @marks[pixel] == mark_at(registers, sheet, pixel)
 }
 
-pub fn Dependence.new(tracks: [Frozen<Track>], base: Registers, sheet: read Sheet?) -> Dependence {
+internal fn Dependence.new(
+  tracks: [Frozen<Track>],
+  base: Registers,
+  sheet: read Sheet?,
+) -> Dependence {
   proved require track.are_by_register(tracks)
   claim result.describes(tracks, base, sheet)
 
@@ -184,7 +188,7 @@ simd fn mark(registers: Registers, sheet: read Sheet?, start: Edge, end: Edge, e
 // Lists the writes that a register needs, and no others. Each one's window opens after the last
 // pixel that depends on the old value, and closes at the first that depends on the new one. Nothing
 // is assumed about what the register holds when the frame begins.
-pub fn Dependence.jobs(self, track: Track, base: Setting) -> List<Job> {
+internal fn Dependence.jobs(self, track: Track, base: Setting) -> List<Job> {
   proved require track.is_for(base.register())
   claim @are_enough(result, track, base)
   claim @are_needed(result, track, base)

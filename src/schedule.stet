@@ -226,7 +226,7 @@ fn TurnSet.last_absent(self, start: TurnCount, end: TurnCount) -> Turn? {
 
 // Writes a list that makes each move in its turn. A wait needs a turn too, but it's only needed
 // where there's a gap, so it takes the gap's first.
-pub fn emit(bookings: [Booking]) -> List<Instruction> {
+internal fn emit(bookings: [Booking]) -> List<Instruction> {
   proved require is_in_order(bookings)
   claim processor.writes_of(result) == bookings.map(booking => booking.write())
 
