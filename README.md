@@ -66,20 +66,38 @@ only at every eighth pixel.
   the line plus 22 in 16 bits, and the slot.
 
 ## What's proved
+These hold for every input. The claims are in beamfx.stet and proved.stet, and src/promise.stet
+defines the builder's promise.
+- **A woven list gives each register its requested value at every pixel that depends on it,** whatever
+  the last frame left there. `Beam.run` then returns the requested color at every pixel, on the sheet
+  that the list was woven for, or on any sheet if it was woven for none.
+- Each effect is either shown whole, or left out whole and reported with its index, its name and a
+  line of the screen. Which line, and the reason, are only tested.
+- If no holds clash and any list at all could show all the effects, none is left out. Otherwise, one is
+  left out only if it clashes, or if no list could show it beside those that were kept before it.
 - For any list, the processor never makes two writes in one bus slot, or one in a fetch's slot.
-- Drawing a frame never allocates, frees, panics or hangs, whatever the list holds.
-- The count of free slots that come in time for a pixel is exact. The ends of each window are taken
-  from that count, but finding the pixels at those ends is only tested.
-- Each instruction has exactly one word, and is read back from it. No bytes can make `decode` panic.
+- For any list, `Beam.run` draws each pixel from what the registers hold as the beam passes it, and
+  never allocates, frees, panics or hangs.
+- Weaving never panics or hangs. There's no proved limit on its time or memory.
+- A list that's saved and loaded again is the same list. Each instruction has exactly one word, and no
+  bytes can make `decode` panic.
+
+**The proofs stop at the definition of the console,** which the claims share with the code: the
+registers' numbers, which slots are free, which pixel first sees a write, how the processor steps
+through a list, and which ink a pixel shows. That those match "The console" above is only tested.
 
 ## What's only tested
-- **That each pixel gets the values that were asked for.** Generated scenes are woven, run on a plain
-  console from random register values, and checked at every pixel.
-- That nothing is left out if everything can fit, that each misfit's line and reason are right, and
-  that a list has no needless move. These are compared with a plain builder. Waits are kept few, but
-  not always the fewest.
-- That the processor and the beam agree with the plain console, and that a whole list survives saving.
-- The ready-made effects, and that the builder doesn't panic.
+- That the processor and the beam agree with a plain console, which is written from this page and
+  steps through every slot. That includes what a frame leaves in the registers for the next one.
+- Each misfit's line and reason, and the effect that a clash names. They're compared with a plain
+  builder, on many scenes of up to six effects and a few longer ones. Many scenes of up to eighty are
+  also compared with plans that are made without batches.
+- That a list has no needless move. Waits are kept few, but not always the fewest.
+- The layout of the words, and the offset that `decode` reports for a bad one.
+- The ready-made effects. The proofs cover whatever holds they make, but not that those are the right
+  ones, or that making them can't panic.
+
+A `Wave` that's out of range is refused at run time, by a panic.
 
 ## Speed
 Measured with bench/main.stet, on one x86-64 core:
