@@ -25,6 +25,20 @@ test "a split screen has the chosen pixel in its corner, and ends at its edges" 
   for pixel, rgb in frame { expect (rgb != 0) == area.has(pixel % 320, pixel / 320) }
 }
 
+test "two players keep their halves of the screen when another effect doesn't fit" {
+  // The first half doesn't fit alone, since two registers would have to go back in one slot.
+  one = split_screen("player 1", 0, Area { right: 160 }, 40, 30)
+  two = split_screen("player 2", 1, Area { left: 160 }, 200, 90)
+  expect beamfx.weave([one], numbered()) fails beamfx.DoesNotFit { .. }
+
+  fog = gradient("fog", 0, Area { left: 3, top: 200 }, 0x808090, 0xffffff)
+  quake = ripple("quake", 0, Area { top: 200 }, Wave { amplitude: 2.0, length: 8.0 })
+  wanted = each([one, two, fog], [one, two, quake], [fog, one, two])
+  woven = beamfx.weave_what_fits(wanted, numbered())
+  expect woven.misfits.size == 1 and not woven.misfits[0].name.starts_with("player")
+  expect woven.list == beamfx.weave([one, two], numbered())
+}
+
 test "a ripple sways a straight line" {
   sheet = Sheet.painted_by((x, _) => if x == 110 { 1 } else { 0 })
   water = ripple("water", 0, Area { top: 8 }, Wave { amplitude: 3.0, length: 4.0, phase: 0.25 }, 10)
