@@ -78,10 +78,17 @@ pub fn weave_what_fits(effects: [Effect], base: Registers, sheet: read Sheet? = 
   claim promise.all_agree(weaver.accepted(effects, result.misfits), base)
   claim weaver.are_named(result.misfits, effects)
 
-  // An effect is left out only if they can't all fit, and it can't join those kept before it.
-  claim if promise.can_fit(effects, base, sheet) { result.misfits.is_empty() }
+  // An effect is left out only if it can't join those kept before it, alone or with the next ones.
   claim every misfit in result.misfits {
     weaver.had_to_go(misfit.index, effects, result.misfits, base, sheet)
+  }
+
+  // So if the first few effects fit, nothing that comes after them can push one out.
+  claim if promise.can_fit(effects, base, sheet) { result.misfits.is_empty() }
+  claim every count in 0..=effects.size {
+    if promise.can_fit(effects[..count], base, sheet) {
+      every misfit in result.misfits { misfit.index >= count }
+    }
   }
 
   weaver.weave_what_fits(effects, base, sheet)

@@ -90,6 +90,32 @@ pub fn crowd(edit rng: Rng, count: Size) -> List<Effect> {
   })
 }
 
+// Makes effects that often need their neighbors, since each is a piece of one that was cut up at
+// any column. The pieces of one come in any order, and sometimes a stranger comes between them.
+pub fn pieces(edit rng: Rng) -> List<Effect> {
+  var effects = List<Effect>()
+  for whole in 0..rng.between(2, 4) {
+    top = lines[rng.below(lines.size - 1)]
+    band = Area { top, bottom: top + rng.between(1, 4) }
+    settings = List.filled_by(rng.between(1, 3), _ => any_setting(edit rng))
+    cuts = [0] + List.filled_by(rng.between(1, 3), _ => rng.below(320)).sorted() + [320]
+    var parts = List.filled_by(cuts.size - 1, i => {
+      var piece = Effect { name: "piece {i} of {whole}" }
+      for setting in settings {
+        piece.hold(setting, Area { ..band, left: cuts[i], right: cuts[i + 1] })
+      }
+
+      piece
+    })
+
+    if rng.chance(0.5) { parts.push(any_effect(edit rng, "stranger {whole}")) }
+    if rng.chance(0.5) { rng.shuffle(edit parts) }
+    effects.append(parts)
+  }
+
+  effects
+}
+
 fn small_effect(edit rng: Rng, name: Str) -> Effect {
   var effect = Effect { name }
   top = rng.below(240)

@@ -53,7 +53,8 @@ pub spec fn are_named(misfits: [Misfit], effects: [Effect]) -> Bool {
   }
 }
 
-// No list could show this effect beside the accepted ones that come before it.
+// No list could show this effect beside the accepted ones that come before it, either alone or in a
+// run with any number of the effects that follow it.
 pub spec fn had_to_go(
   index: Size,
   effects: [Effect],
@@ -61,8 +62,9 @@ pub spec fn had_to_go(
   base: Registers,
   sheet: read Sheet?,
 ) -> Bool {
-  index < effects.size
-    and not promise.can_fit(accepted(effects[..index], misfits) + [effects[index]], base, sheet)
+  index < effects.size and every end in index + 1..=effects.size {
+    not promise.can_fit(accepted(effects[..index], misfits) + effects[index..end], base, sheet)
+  }
 }
 
 // Adds the effects to a plan in order, and leaves one out only if it doesn't fit beside those that

@@ -113,6 +113,24 @@ test "batches decide as plans that are made afresh do" (seed: u32, is_sheet_know
   expect weave_what_fits(kept.map(i => effects[i]), base, sheet) == Woven { list, misfits: [] }
 }
 
+fn scene_in_pieces(seed: u32, is_sheet_known: Bool) -> Scene {
+  var rng = random.new(seed)
+  Scene { ..small_scene(seed, is_sheet_known), effects: samples.pieces(edit rng) }
+}
+
+test "an effect that's added at the end pushes no earlier one out" (
+  seed: u32,
+  is_sheet_known: Bool,
+) {
+  Scene { effects, base, sheet } = scene_in_pieces(seed, is_sheet_known)
+  var were_out = List<Size>()
+  for last in 0..effects.size {
+    are_out = weave_what_fits(effects[..last + 1], base, sheet).misfits.map(misfit => misfit.index)
+    expect are_out.all(index => index == last or were_out.has(index))
+    were_out = are_out
+  }
+}
+
 test "the crowded scenes have runs of misfits, and long runs between them" {
   gaps = List.filled_by(40, seed => {
     Scene { effects, base, sheet } = crowded_scene(u32(seed), true)
