@@ -13,7 +13,8 @@
    registers give. No write lands early, late or not at all.
 2. No two writes share a bus slot, and none takes the slot of a memory fetch.
 3. An effect is either shown whole, or left out whole and reported by name and screen line.
-4. If there's any way to fit all the effects, none is left out.
+4. If there's any way to fit all the effects, none is left out. An effect that's added at the end
+   never pushes out an earlier one.
 5. Running a list never allocates, crashes or hangs, whatever the list holds.
 6. A list that's saved and loaded again is the same list.
 
@@ -26,8 +27,7 @@
   the clash.
 - Any other misfit is reported on the first line that couldn't be drawn right. That may be outside
   the effect's own area, as where the base values have to come back.
-- When not everything fits, an effect is left out only if it doesn't fit beside those kept before it.
-  Effects that fit only together may then be left out, so make them one effect.
+- A misfit's line and reason are those of the effect alone, beside the ones that were kept before it.
 - A woven list doesn't rely on what the last frame left in the registers. It never writes a register
   that no pixel depends on, and doesn't put the base values back at the end of the frame.
 - The part of an area that's off the screen asks for nothing, and nor does an area whose sides are

@@ -50,6 +50,9 @@ wherever that ink isn't shown. Leave the sheet out for a list that's right for a
 most 13 registers that a line needs can change as it begins, and within a line, a color can change
 only at every eighth pixel.
 
+**Put effects that need each other side by side in the list,** as with the two halves of a split
+screen. If a misfit comes between them, they may be left out too.
+
 ## The console
 - **Picture.** The screen is 320 by 240 pixels. It shows a sheet of 512 by 512 inks, which repeats in
   every direction.
@@ -73,8 +76,10 @@ defines the builder's promise.
   that the list was woven for, or on any sheet if it was woven for none.
 - Each effect is either shown whole, or left out whole and reported with its index, its name and a
   line of the screen. Which line, and the reason, are only tested.
-- If no holds clash and any list at all could show all the effects, none is left out. Otherwise, one is
-  left out only if it clashes, or if no list could show it beside those that were kept before it.
+- If no holds clash and any list at all could show all the effects, none is left out. Likewise, if the
+  first few fit, none of those is left out, whatever comes after them.
+- An effect is left out only if it can't be shown beside those that were kept before it, either alone
+  or together with the next effect, the next two, and so on.
 - For any list, the processor never makes two writes in one bus slot, or one in a fetch's slot.
 - For any list, `Beam.run` draws each pixel from what the registers hold as the beam passes it, and
   never allocates, frees, panics or hangs.

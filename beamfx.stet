@@ -91,7 +91,17 @@ pub fn weave_what_fits(effects: [Effect], base: Registers, sheet: read Sheet? = 
     }
   }
 
-  weaver.weave_what_fits(effects, base, sheet)
+  woven = weaver.weave_what_fits(effects, base, sheet)
+  prove every count in 0..=effects.size {
+    if promise.can_fit(effects[..count], base, sheet) {
+      every misfit in woven.misfits { misfit.index >= count }
+    }
+  } by {
+    weaver.first_effects_are_kept(count, effects, woven.misfits, base, sheet)
+  }
+
+  prove effects[..effects.size] == effects
+  woven
 }
 
 // Turns any distance, even a negative one, into a value for a scroll register.

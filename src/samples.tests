@@ -121,7 +121,7 @@ fn small_effect(edit rng: Rng, name: Str) -> Effect {
   top = rng.below(240)
   band = Area { top, bottom: top + rng.between(1, 4) }
   match rng.below(20) {
-    // These two fit only if they're in one batch, or their ink isn't shown where they meet.
+    // These two fit only if they're in one run, or their ink isn't shown where they meet.
     0 => effect.hold(:color(0, 1), Area { top: 70, bottom: 72, right: 101 })
     1 => effect.hold(:color(0, 1), Area { top: 70, bottom: 72, left: 101 })
 

@@ -67,17 +67,12 @@ pub spec fn had_to_go(
   }
 }
 
-// Adds the effects to a plan in order, and leaves one out only if it doesn't fit beside those that
-// were kept before it.
-//
-// Each try costs about as much as a whole frame, so they're added in batches, which shrink to close
-// in on a misfit and then grow again. The first batch has to be all of them, since an effect may
-// fit only thanks to a later one, as when that hides its edge.
+// Adds the effects to a plan in order, a run at a time. One is left out only if no run that begins
+// with it fits beside those that were kept before it.
 pub fn weave_what_fits(effects: [Effect], base: Registers, sheet: read Sheet?) -> Woven {
   claim promise.delivers(result.list, accepted(effects, result.misfits), base, sheet)
   claim promise.all_agree(accepted(effects, result.misfits), base)
   claim are_named(result.misfits, effects)
-  claim result.misfits.is_empty() or not promise.can_fit(effects, base, sheet)
   claim every misfit in result.misfits {
     had_to_go(misfit.index, effects, result.misfits, base, sheet)
   }
@@ -85,42 +80,37 @@ pub fn weave_what_fits(effects: [Effect], base: Registers, sheet: read Sheet?) -
   var plan = Plan.blank(), kept = List<Size>(), misfits = List<Misfit>()
   var index = 0, batch_size = effects.size
   while index < effects.size {
-    decreases (effects.size - index, batch_size)
-    invariant batch_size >= 1 or effects.is_empty()
+    decreases effects.size - index
     invariant every earlier in kept { earlier < effects.size }
     invariant 0 <= index <= effects.size and are_named(misfits, effects[..index])
     invariant plan.effects == accepted(effects[..index], misfits)
     invariant plan.is_sound(base, sheet)
-    invariant if promise.can_fit(effects, base, sheet) {
-      misfits.is_empty() and (index == effects.size or (index == 0 and batch_size == effects.size))
-    }
-
     invariant every misfit in misfits { had_to_go(misfit.index, effects, misfits, base, sheet) }
     invariant if kept.is_empty() { plan.effects.is_empty() } else { plan.dependence is not none }
 
-    batch = effects[index..].first_items(batch_size)
-    plan = plan.extended(batch, base, sheet) catch obstacle {
-      if batch.size == 1 {
-        misfit = obstacle.explain(effects, index, kept)
-        prove every i in 0..index + 1 {
-          accepted(effects[..i], misfits + [misfit]) == accepted(effects[..i], misfits)
-        } by {
-          later_misfit_changes_nothing(effects[..i], misfits, misfit)
-        }
-
-        prove batch == [effects[index]]
-        misfits.push(misfit)
-        index += 1
+    (longer, count) = plan.with_next_run(effects[index..], batch_size, base, sheet) catch obstacle {
+      misfit = obstacle.explain(effects, index, kept)
+      prove every i in 0..index + 1 {
+        accepted(effects[..i], misfits + [misfit]) == accepted(effects[..i], misfits)
+      } by {
+        later_misfit_changes_nothing(effects[..i], misfits, misfit)
       }
 
-      batch_size = max(batch.size / 2, 1)
+      prove every end in index + 1..=effects.size {
+        effects[index..end] == effects[index..][..end - index]
+      }
+
+      misfits.push(misfit)
+      index += 1
+      batch_size = 1
       continue
     }
 
-    proof batch_is_accepted(effects[..index + batch.size], misfits, index)
-    for i in 0..batch.size { kept.push(index + i) }
-    index += batch.size
-    batch_size = 2 * batch.size
+    proof batch_is_accepted(effects[..index + count], misfits, index)
+    plan = longer
+    for i in 0..count { kept.push(index + i) }
+    index += count
+    batch_size = 2 * count
   }
 
   if kept.is_empty() {
@@ -203,6 +193,75 @@ fn Plan.blank() -> Plan {
     bookings: [],
     effects: proof_only([]),
   }
+}
+
+// Extends the plan by the first few effects, and says how many. If no number of them fits, it fails
+// with what stops the first one alone.
+fn Plan.with_next_run(
+  self,
+  effects: [Effect],
+  batch_size: Int,
+  base: Registers,
+  sheet: read Sheet?,
+) -> (Plan, Size) fails Obstacle {
+  proved require @is_sound(base, sheet) and not effects.is_empty()
+  claim if succeeds {
+    1 <= result.1 <= effects.size and result.0.effects == @effects + effects[..result.1]
+  }
+
+  claim if succeeds {
+    result.0.is_sound(base, sheet) and result.0.dependence is not none
+  }
+
+  claim if fails obstacle { obstacle.is_on_screen() }
+  claim if fails {
+    every end in 1..=effects.size { not promise.can_fit(@effects + effects[..end], base, sheet) }
+  }
+
+  // Each try costs about as much as a whole frame, so it starts with a batch, and halves that.
+  var count = batch_size.clamp(1, effects.size)
+  loop {
+    decreases count
+    invariant 1 <= count <= effects.size
+
+    plan = @extended(effects[..count], base, sheet) catch obstacle {
+      if count == 1 {
+        return @with_longer_run(effects, base, sheet) else fail obstacle
+      }
+
+      count /= 2
+      continue
+    }
+
+    return (plan, count)
+  }
+}
+
+// An effect that doesn't fit alone may fit with the next ones, as when they hide its edge.
+fn Plan.with_longer_run(
+  self,
+  effects: [Effect],
+  base: Registers,
+  sheet: read Sheet?,
+) -> (Plan, Size)? {
+  proved require @is_sound(base, sheet)
+  claim if result is some((plan, count)) {
+    1 <= count <= effects.size
+      and plan.effects == @effects + effects[..count]
+      and plan.is_sound(base, sheet)
+      and plan.dependence is not none
+  } else {
+    every end in 2..=effects.size { not promise.can_fit(@effects + effects[..end], base, sheet) }
+  }
+
+  for count in 2..effects.size + 1 {
+    invariant every end in 2..count { not promise.can_fit(@effects + effects[..end], base, sheet) }
+
+    plan = @extended(effects[..count], base, sheet) catch _ { continue }
+    return (plan, count)
+  }
+
+  none
 }
 
 fn Plan.extended(self, effects: [Effect], base: Registers, sheet: read Sheet?) -> Plan

@@ -17,6 +17,30 @@ proof fn batch_is_accepted(effects: [Effect], misfits: [Misfit], start: Size) {
   }
 }
 
+// The first misfit would have fitted with the rest of those effects.
+pub proof fn first_effects_are_kept(
+  count: Size,
+  effects: [Effect],
+  misfits: [Misfit],
+  base: Registers,
+  sheet: read Sheet?,
+) {
+  require count <= effects.size, promise.can_fit(effects[..count], base, sheet)
+  require are_named(misfits, effects)
+  require every misfit in misfits { had_to_go(misfit.index, effects, misfits, base, sheet) }
+  claim every misfit in misfits { misfit.index >= count }
+
+  if misfits.first() is some(first) and first.index < count {
+    none_is_missing(effects[..first.index], misfits)
+    prove effects[..count] == effects[..first.index] + effects[first.index..count]
+  }
+}
+
+proof fn none_is_missing(effects: [Effect], misfits: [Misfit]) {
+  require every misfit in misfits { misfit.index >= effects.size }
+  claim accepted(effects, misfits) == effects
+}
+
 proof fn track_has_request(
   asked: Track,
   effects: [Effect],
