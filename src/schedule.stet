@@ -60,29 +60,34 @@ pub spec fn is_in_order(bookings: [Booking]) -> Bool {
   }
 }
 
-// The writes that are due before the turn `deadline` can't all be made, though those that are due
-// earlier can. `has_empty_window` says that one of them couldn't be made even on an idle bus.
-pub data Missed { deadline: TurnCount, has_empty_window: Bool }
+// A stretch of turns, `start..deadline`, that holds the whole windows of more jobs than it has
+// turns. If it has no turns at all, a job couldn't be done even on an idle bus.
+pub data Missed { start: TurnCount, deadline: TurnCount }
 
 // Counts the jobs whose windows lie within the turns `start..end`.
 pub spec fn count_within(jobs: [Job], start: Int, end: Int) -> Int {
   jobs.count(job => start <= job.opens and job.closes <= end)
 }
 
-// No stretch of turns has to hold more jobs than it has turns. Without that, no schedule exists.
-pub spec fn have_room(jobs: [Job]) -> Bool {
-  every start: TurnCount {
-    every end: TurnCount { count_within(jobs, start, end) <= max(end - start, 0) }
-  }
+// The stretch has to hold more jobs than it has turns, so no schedule exists.
+pub spec fn overload(jobs: [Job], start: Int, end: Int) -> Bool {
+  count_within(jobs, start, end) > max(end - start, 0)
+}
+
+// No stretch that ends at this deadline is overloaded.
+spec fn have_room(jobs: [Job], deadline: Int) -> Bool {
+  every start: TurnCount { not overload(jobs, start, deadline) }
 }
 
 spec fn count_due(jobs: [Job], deadline: Int) -> Int { jobs.count(job => job.closes <= deadline) }
 
-// Starting from this turn, there are enough turns before each deadline.
-spec fn can_wait_until(jobs: [Job], turn: Int) -> Bool {
-  every deadline: TurnCount { count_due(jobs, deadline) <= max(deadline - turn, 0) }
+// Starting from this turn, there are enough turns before the deadline.
+spec fn can_wait_until(jobs: [Job], turn: Int, deadline: Int) -> Bool {
+  count_due(jobs, deadline) <= max(deadline - turn, 0)
 }
 
+// If the jobs can't all be booked, it fails with the shortest stretch up to the first deadline that
+// can't be met.
 pub fn book(take jobs: List<Job>) -> List<Booking> fails Missed {
   // Each job is booked exactly once, in a turn of its own that's within its window.
   claim if succeeds { is_permutation(result.map(booking => booking.job), old jobs) }
@@ -91,14 +96,9 @@ pub fn book(take jobs: List<Job>) -> List<Booking> fails Missed {
     every booking in result { booking.is_in_window() }
   }
 
-  claim if have_room(old jobs) { succeeds }
-  claim if fails Missed { deadline, .. } {
-    any job in old jobs { job.closes == deadline }
-  }
+  claim if fails Missed { start, deadline } { overload(old jobs, start, deadline) }
 
-  spec has_room = have_room(jobs)
   jobs.sort_by_int(job => job.opens)
-  prove if has_room { have_room(jobs) }
   proof unopened_jobs_can_wait(jobs, 0, 0)
   starts = latest_starts(jobs)
   var bookings = List<Booking>(), open = Heap<Job>(), next = 0, turn = 0
@@ -108,8 +108,10 @@ pub fn book(take jobs: List<Job>) -> List<Booking> fails Missed {
     invariant every booking in bookings { booking.is_in_window() and booking.turn < turn }
     invariant is_heap(open.items(), closes_sooner)
 
-    // No choice so far has spoiled a schedule that existed.
-    invariant if has_room { can_wait_until(open.items() + jobs[next..], turn) }
+    // No choice so far has spoiled a deadline that could be met.
+    invariant every deadline: TurnCount {
+      if have_room(jobs, deadline) { can_wait_until(open.items() + jobs[next..], turn, deadline) }
+    }
 
     if open.is_empty() and jobs[next].opens > turn {
       proof unopened_jobs_can_wait(jobs, next, jobs[next].opens)
@@ -120,23 +122,30 @@ pub fn book(take jobs: List<Job>) -> List<Booking> fails Missed {
       invariant is_permutation(bookings.map(booking => booking.job) + open.items(), jobs[..next])
       invariant every job in open.items() { job.opens <= turn }
       invariant is_heap(open.items(), closes_sooner)
+      invariant every deadline: TurnCount {
+        if have_room(jobs, deadline) { can_wait_until(open.items() + jobs[next..], turn, deadline) }
+      }
 
       spec were_open = open.items()
       open.push(jobs[next], closes_sooner)
-      proof opening_changes_no_deadline(were_open, open.items(), jobs, next, turn)
+      proof opening_changes_no_deadline(were_open, open.items(), jobs, next)
       next += 1
     }
 
     spec were_open = open.items()
     job = open.pop(closes_sooner) else panic("a job has opened by this turn")
-    proof if has_room {
-      unopened_jobs_can_wait(jobs, next, turn + 1)
-      soonest_job_leaves_room(were_open, job, open.items(), jobs[next..], turn)
+    proof unopened_jobs_can_wait(jobs, next, turn + 1)
+    prove every deadline: TurnCount {
+      if have_room(jobs, deadline) {
+        (turn < deadline or deadline < job.closes)
+          and can_wait_until(open.items() + jobs[next..], turn + 1, deadline)
+      }
+    } by {
+      soonest_job_leaves_room(were_open, job, open.items(), jobs[next..], turn, deadline)
     }
 
     if job.closes <= turn {
-      has_empty_window = jobs.any(other => other.opens == job.closes and other.closes == job.closes)
-      fail Missed { deadline: job.closes, has_empty_window }
+      fail Missed { start: start_of_overload(jobs, job.closes), deadline: job.closes }
     }
 
     bookings.push(Booking { job, turn })
@@ -148,11 +157,36 @@ pub fn book(take jobs: List<Job>) -> List<Booking> fails Missed {
 
 fn closes_sooner(a: Job, b: Job) -> Bool { a.closes < b.closes }
 
+// Finds the latest turn from which there are too many jobs for this deadline. The jobs are in the
+// order that they open.
+fn start_of_overload(jobs: [Job], deadline: TurnCount) -> TurnCount {
+  proved require every j in 0..jobs.size {
+    every i in 0..j { jobs[i].opens <= jobs[j].opens }
+  }
+
+  proved require not have_room(jobs, deadline)
+  claim overload(jobs, result, deadline)
+
+  var due = 0
+  for i, job in reverse jobs {
+    invariant due == count_due(jobs[i..], deadline)
+    invariant have_room(jobs[i..], deadline)
+
+    if job.closes > deadline { continue }
+    due += 1
+    if due > deadline - job.opens { return job.opens }
+  }
+
+  panic("a deadline is missed only if some stretch before it is overloaded")
+}
+
 // For each i, finds the latest turn from which `jobs[i..]` can still be done, or 0 if there's none.
 // The jobs are in the order that they open, so each can take the last turn that later ones left.
 fn latest_starts(jobs: [Job]) -> List<TurnCount> {
   claim result.size == jobs.size
-  claim every i, start in result { start == 0 or can_wait_until(jobs[i..], start) }
+  claim every i, start in result {
+    start == 0 or every deadline: TurnCount { can_wait_until(jobs[i..], start, deadline) }
+  }
 
   var starts = List.filled(jobs.size, TurnCount(0)), taken = TurnSet {}, start = bus.turn_count
   for i, job in reverse jobs {

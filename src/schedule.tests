@@ -13,11 +13,13 @@ fn turns_for(windows: [(Int, Int)]) -> List<Int> {
 }
 
 // By Hall's theorem, the jobs fit unless some stretch holds more whole windows than it has turns.
-fn first_impossible_deadline(jobs: [Job]) -> Int? {
-  for end in jobs.map(job => job.closes).sorted() {
-    for first in jobs {
-      inside = jobs.count(job => job.opens >= first.opens and job.closes <= end)
-      if first.opens <= end and inside > end - first.opens { return end }
+// This finds the one that ends first, and of those the shortest.
+fn first_overload(jobs: [Job]) -> Missed? {
+  starts = jobs.map(job => job.opens).sorted()
+  for deadline in jobs.map(job => job.closes).sorted() {
+    for _, start in reverse starts {
+      inside = jobs.count(job => job.opens >= start and job.closes <= deadline)
+      if start <= deadline and inside > deadline - start { return Missed { start, deadline } }
     }
   }
 
@@ -38,13 +40,13 @@ test "writes that can open the frame need no wait" {
 }
 
 test "an empty window is told apart from a crowded one" {
-  expect turns_for([(5, 6), (5, 6)]) fails Missed { deadline: 6, has_empty_window: false }
-  expect turns_for([(5, 6), (6, 6)]) fails Missed { deadline: 6, has_empty_window: true }
+  expect turns_for([(5, 6), (5, 6)]) fails Missed { start: 5, deadline: 6 }
+  expect turns_for([(5, 6), (6, 6)]) fails Missed { start: 6, deadline: 6 }
 }
 
 test "every turn of the frame can be used, and no more" {
   expect turns_for(List.filled(14_504, (0, 14_504))).size == 14_504
-  expect turns_for(List.filled(14_505, (0, 14_504))) fails Missed { deadline: 14_504, .. }
+  expect turns_for(List.filled(14_505, (0, 14_504))) fails Missed { start: 0, deadline: 14_504 }
 }
 
 test "jobs are booked if they can be, and the list makes each in its turn" (seed: u32) {
@@ -59,7 +61,7 @@ test "jobs are booked if they can be, and the list makes each in its turn" (seed
 
   jobs = jobs_in(windows)
   bookings = book(jobs) catch missed {
-    expect first_impossible_deadline(jobs) == missed.deadline
+    expect first_overload(jobs) == missed
     return
   }
 

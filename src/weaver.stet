@@ -149,7 +149,7 @@ fn Obstacle.explain(self, effects: [Effect], index: Size, kept: [Size]) -> Misfi
         index,
         name,
         line,
-        reason: if missed.has_empty_window { :between_slots } else { :bus_full },
+        reason: if missed.start == missed.deadline { :between_slots } else { :bus_full },
       }
     }
   }
@@ -328,7 +328,7 @@ fn book_all(jobs: [Frozen<List<Job>>]) -> List<Booking> fails schedule.Missed {
 
   claim if fails missed {
     any some_jobs in jobs {
-      any job in some_jobs { job.closes == missed.deadline }
+      any job in some_jobs { job.closes <= missed.deadline }
     }
   }
 
@@ -347,7 +347,11 @@ fn book_all(jobs: [Frozen<List<Job>>]) -> List<Booking> fails schedule.Missed {
   }
 
   prove every list: List<Instruction> {
-    if are_all_done_by(jobs, list) { schedule.have_room(all_jobs) }
+    if are_all_done_by(jobs, list) {
+      every start: bus.TurnCount {
+        every end: bus.TurnCount { not schedule.overload(all_jobs, start, end) }
+      }
+    }
   } by {
     jobs_that_are_done_have_room(jobs, list)
   }

@@ -55,23 +55,19 @@ pub proof fn secured_setting_shows(
 
 proof fn unopened_jobs_can_wait(jobs: [Job], next: Size, turn: Int) {
   require next <= jobs.size, turn >= 0, every job in jobs[next..] { turn <= job.opens }
-  claim if have_room(jobs) { can_wait_until(jobs[next..], turn) }
+  claim every deadline: TurnCount {
+    if have_room(jobs, deadline) { can_wait_until(jobs[next..], turn, deadline) }
+  }
 
   prove every deadline: TurnCount {
     count_due(jobs[next..], deadline) <= count_within(jobs, turn, deadline)
   }
 }
 
-proof fn opening_changes_no_deadline(
-  before: [Job],
-  after: [Job],
-  jobs: [Job],
-  next: Size,
-  turn: Int,
-) {
+proof fn opening_changes_no_deadline(before: [Job], after: [Job], jobs: [Job], next: Size) {
   require next < jobs.size, is_permutation(after, before + [jobs[next]])
-  claim if can_wait_until(before + jobs[next..], turn) {
-    can_wait_until(after + jobs[next + 1..], turn)
+  claim every deadline: TurnCount {
+    count_due(after + jobs[next + 1..], deadline) == count_due(before + jobs[next..], deadline)
   }
 
   prove jobs[next..] == [jobs[next]] + jobs[next + 1..]
@@ -84,11 +80,14 @@ proof fn soonest_job_leaves_room(
   others: [Job],
   unopened: [Job],
   turn: Int,
+  deadline: Int,
 ) {
   require is_permutation(others + [soonest], open),
     every job in others { soonest.closes <= job.closes }
-  require can_wait_until(open + unopened, turn), can_wait_until(unopened, turn + 1)
-  claim turn < soonest.closes and can_wait_until(others + unopened, turn + 1)
+  require can_wait_until(open + unopened, turn, deadline),
+    can_wait_until(unopened, turn + 1, deadline)
+  claim turn < deadline or deadline < soonest.closes
+  claim can_wait_until(others + unopened, turn + 1, deadline)
 }
 
 proof fn new_turn_is_counted(before: TurnSet, after: TurnSet, turn: Turn, end: TurnCount) {

@@ -232,7 +232,9 @@ proof fn needed_jobs_are_done(
 
 proof fn jobs_that_are_done_have_room(jobs: [Frozen<List<Job>>], list: [Instruction]) {
   require are_all_done_by(jobs, list)
-  claim schedule.have_room(joined(jobs))
+  claim every start: bus.TurnCount {
+    every end: bus.TurnCount { not schedule.overload(joined(jobs), start, end) }
+  }
 
   prove every start: bus.TurnCount {
     every end: bus.TurnCount {
