@@ -101,6 +101,14 @@ pub fn turns_seen_by(pixel: Pixel) -> TurnCount {
   blank_turns + pixel / width * turns_per_picture_line + turns_in_margin + in_picture
 }
 
+// Where the pixels begin that see at least this many turns.
+pub fn first_to_see(turns: Int) -> Edge {
+  claim every pixel: Pixel { (result <= pixel) == (turns <= turns_seen_by(pixel)) }
+
+  if turns <= 0 { return 0 }
+  if turns > turn_count { pixel_count } else { position_of(turns - 1).first_pixel() }
+}
+
 pub proof fn turns_are_in_order(earlier: Turn, later: Turn) {
   require earlier < later
   claim position_of(earlier).is_before(position_of(later))

@@ -16,12 +16,20 @@ pub spec fn delivers(
   sheet: read Sheet?,
 ) -> Bool {
   every pixel: Pixel {
-    wanted = requested(effects, base, pixel)
-    every start: Registers {
-      held = registers_at(writes_of(list), start, pixel)
-      every register: Register {
-        if depends_on(pixel, register, wanted, sheet) { held.get(register) == wanted.get(register) }
-      }
+    delivers_at(pixel, list, requested(effects, base, pixel), sheet)
+  }
+}
+
+pub spec fn delivers_at(
+  pixel: Pixel,
+  list: [Instruction],
+  wanted: Registers,
+  sheet: read Sheet?,
+) -> Bool {
+  every start: Registers {
+    held = registers_at(writes_of(list), start, pixel)
+    every register: Register {
+      if depends_on(pixel, register, wanted, sheet) { held.get(register) == wanted.get(register) }
     }
   }
 }

@@ -38,10 +38,13 @@ pub spec fn are_apart(jobs: [Job]) -> Bool {
   }
 }
 
-// The jobs are for this register, and each has a write of its own to it within its window.
-pub spec fn are_done_by(jobs: [Job], register: Int, writes: [Write]) -> Bool {
+// The jobs are for this register, and each whose window lies within the turns `start..end` has a
+// write of its own to it in that window.
+pub spec fn are_done_by(jobs: [Job], register: Int, writes: [Write], start: Int, end: Int) -> Bool {
   are_apart(jobs) and every job in jobs {
-    processor.count_writes(writes, register, job.opens, job.closes) > 0
+    if start <= job.opens and job.closes <= end {
+      processor.count_writes(writes, register, job.opens, job.closes) > 0
+    }
   }
 }
 

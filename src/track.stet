@@ -165,6 +165,33 @@ fn Track.append(edit self, span: Span) fails Clash {
   @spans.push(span)
 }
 
+// Whether the track already has all that a hold asks of the pixels `start..end`.
+pub fn Track.includes(self, hold: Hold, start: Edge, end: Edge) -> Bool {
+  claim if result {
+    every pixel in start..end {
+      if hold.asks(hold.setting, pixel) { covers(@spans, hold.setting, pixel) }
+    }
+  }
+
+  area = hold.area.on_screen() else return true
+  for y in max(area.top, start / bus.width)..min(area.bottom, end.ceil_div(bus.width)) {
+    invariant every pixel in start..end {
+      if hold.asks(hold.setting, pixel) and pixel / bus.width < y {
+        covers(@spans, hold.setting, pixel)
+      }
+    }
+
+    (left, right) = (max(y * bus.width + area.left, start), min(y * bus.width + area.right, end))
+    if left >= right { continue }
+
+    // Spans that meet and agree are joined, so one span has to have it all.
+    span = @spans.get(@spans.partition_point(each => each.end <= left)) else return false
+    if span.setting != hold.setting or span.start > left or span.end < right { return false }
+  }
+
+  true
+}
+
 pub spec fn Track.is_for(self, register: Register) -> Bool {
   every setting: Setting {
     every pixel: Pixel {

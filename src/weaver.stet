@@ -8,7 +8,7 @@ import ./effect { Effect }
 import ./instructions { Instruction }
 import ./processor
 import ./promise
-import ./schedule { Booking, Job }
+import ./schedule { Booking, Job, Missed }
 import ./track { Track }
 import ./video { Register, Registers, Setting, Sheet }
 
@@ -123,10 +123,78 @@ pub fn weave_what_fits(effects: [Effect], base: Registers, sheet: read Sheet?) -
   Woven { list, misfits }
 }
 
-type Obstacle = clash(Register, bus.Pixel) | missed(schedule.Missed)
+// Why some effects don't fit. `missed` also has the tracks that they ask for.
+type Obstacle = clash(Register, bus.Pixel) | missed(Missed, List<Frozen<Track>>)
 
 spec fn Obstacle.is_on_screen(self) -> Bool {
-  if self is :missed(missed) { missed.deadline >= bus.turns_seen_by(0) } else { true }
+  if self is :missed(missed, _) { missed.deadline >= bus.turns_seen_by(0) } else { true }
+}
+
+// The effects clash, or no list could get even the pixels at the overloaded stretch right.
+spec fn Obstacle.stops(self, effects: [Effect], base: Registers, sheet: read Sheet?) -> Bool {
+  match self {
+    :clash(_, _) => have_clash(effects)
+    :missed(missed, tracks) => are_tracks_of(tracks, effects)
+      and every list: List<Instruction> { not delivers_across(missed, list, effects, base, sheet) }
+  }
+}
+
+spec fn have_clash(effects: [Effect]) -> Bool {
+  any pixel: bus.Pixel {
+    any first: Setting {
+      any second: Setting {
+        first != second
+          and first.register() == second.register()
+          and effect.asks(effects, first, pixel)
+          and effect.asks(effects, second, pixel)
+      }
+    }
+  }
+}
+
+spec fn are_tracks_of(tracks: [Frozen<Track>], effects: [Effect]) -> Bool {
+  tracks.size == video.register_count
+    and every register: Register { track.are_asked(tracks[register].spans, effects, register) }
+}
+
+spec fn delivers_across(
+  missed: Missed,
+  list: [Instruction],
+  effects: [Effect],
+  base: Registers,
+  sheet: read Sheet?,
+) -> Bool {
+  every pixel: bus.Pixel {
+    if missed.start <= bus.turns_seen_by(pixel) <= missed.deadline {
+      promise.delivers_at(pixel, list, promise.requested(effects, base, pixel), sheet)
+    }
+  }
+}
+
+// Finds the first of some further effects that might clear the obstacle. Nothing clears a clash,
+// and an overload stays unless something new is asked of the pixels that are drawn during it.
+fn Obstacle.find_help(self, effects: [Effect]) -> Size? {
+  proved require if self is :missed(_, tracks) { tracks.size == video.register_count }
+  claim if result is some(found) { found < effects.size }
+  claim @is_untouched_by(effects[..result else effects.size])
+
+  :missed(missed, tracks) = self else return none
+  (start, end) = (bus.first_to_see(missed.start), bus.first_to_see(missed.deadline + 1))
+  effects.find_where(effect => {
+    effect.holds.any(hold => not tracks[hold.setting.register()].includes(hold, start, end))
+  })
+}
+
+spec fn Obstacle.is_untouched_by(self, effects: [Effect]) -> Bool {
+  :missed(missed, tracks) = self else return true
+  tracks.size == video.register_count and every pixel: bus.Pixel {
+    every setting: Setting {
+      if missed.start <= bus.turns_seen_by(pixel) <= missed.deadline
+          and effect.asks(effects, setting, pixel) {
+        track.covers(tracks[setting.register()].spans, setting, pixel)
+      }
+    }
+  }
 }
 
 fn Obstacle.explain(self, effects: [Effect], index: Size, kept: [Size]) -> Misfit {
@@ -141,7 +209,7 @@ fn Obstacle.explain(self, effects: [Effect], index: Size, kept: [Size]) -> Misfi
       rival = kept.first_where(other => effects[other].asks_for(register, pixel)) else index
       Misfit { index, name, line: pixel / bus.width, reason: :clash(effects[rival].name) }
     }
-    :missed(missed) => {
+    :missed(missed, _) => {
       // Every line of the picture has turns before its first pixel, so the last turn that would
       // have been in time is on the same line as the pixel that needed the write.
       line = bus.position_of(missed.deadline - 1).line
@@ -226,7 +294,7 @@ fn Plan.with_next_run(
 
     plan = @extended(effects[..count], base, sheet) catch obstacle {
       if count == 1 {
-        return @with_longer_run(effects, base, sheet) else fail obstacle
+        return @with_longer_run(effects, obstacle, base, sheet) else fail obstacle
       }
 
       count /= 2
@@ -237,31 +305,58 @@ fn Plan.with_next_run(
   }
 }
 
-// An effect that doesn't fit alone may fit with the next ones, as when they hide its edge.
+// An effect that doesn't fit alone may fit with the next ones, as when they hide its edge. Only the
+// runs that might clear the last obstacle are tried.
 fn Plan.with_longer_run(
   self,
   effects: [Effect],
+  alone: Obstacle,
   base: Registers,
   sheet: read Sheet?,
 ) -> (Plan, Size)? {
-  proved require @is_sound(base, sheet)
+  proved require @is_sound(base, sheet) and not effects.is_empty()
+  proved require alone.stops(@effects + effects[..1], base, sheet)
   claim if result is some((plan, count)) {
     1 <= count <= effects.size
       and plan.effects == @effects + effects[..count]
       and plan.is_sound(base, sheet)
       and plan.dependence is not none
   } else {
-    every end in 2..=effects.size { not promise.can_fit(@effects + effects[..end], base, sheet) }
+    every end in 1..=effects.size { not promise.can_fit(@effects + effects[..end], base, sheet) }
   }
 
-  for count in 2..effects.size + 1 {
-    invariant every end in 2..count { not promise.can_fit(@effects + effects[..end], base, sheet) }
+  var count = 1, obstacle = alone
+  loop {
+    decreases effects.size - count
+    invariant 1 <= count <= effects.size
+      and obstacle.stops(@effects + effects[..count], base, sheet)
+    invariant every end in 1..count { not promise.can_fit(@effects + effects[..end], base, sheet) }
 
-    plan = @extended(effects[..count], base, sheet) catch _ { continue }
+    help = obstacle.find_help(effects[count..])
+    spec skipped = help else effects.size - count
+    prove every end in count..=count + skipped {
+      not promise.can_fit(@effects + effects[..end], base, sheet)
+    } by {
+      obstacle_stays(
+        obstacle,
+        @effects + effects[..count],
+        effects[count..][..skipped],
+        end - count,
+        base,
+        sheet,
+      )
+      prove @effects + effects[..count] + effects[count..][..skipped][..end - count]
+        == @effects + effects[..end]
+    }
+
+    count += 1 + try help
+    plan = @extended(effects[..count], base, sheet) catch next {
+      obstacle = next
+      continue
+    }
+
     return (plan, count)
   }
-
-  none
 }
 
 fn Plan.extended(self, effects: [Effect], base: Registers, sheet: read Sheet?) -> Plan
@@ -272,7 +367,7 @@ fn Plan.extended(self, effects: [Effect], base: Registers, sheet: read Sheet?) -
   }
 
   claim if succeeds { result.is_sound(base, sheet) }
-  claim if promise.can_fit(@effects + effects, base, sheet) { succeeds }
+  claim if fails obstacle { obstacle.stops(@effects + effects, base, sheet) }
   claim if fails obstacle { obstacle.is_on_screen() }
 
   added = track.spans_by_register(effects)
@@ -301,18 +396,32 @@ fn Plan.extended(self, effects: [Effect], base: Registers, sheet: read Sheet?) -
       and dependence.are_needed(jobs[register], tracks[register], base.get(register))
   }
 
-  prove every list: List<Instruction> {
-    if promise.delivers(list, @effects + effects, base, sheet) { are_all_done_by(jobs, list) }
-  } by {
-    any_right_list_does_the_jobs(list, @effects + effects, base, sheet, tracks, dependence, jobs)
+  bookings = book_all(jobs) catch missed {
+    prove every list: List<Instruction> {
+      if delivers_across(missed, list, @effects + effects, base, sheet) {
+        are_all_done_by(jobs, list, missed)
+      }
+    } by {
+      any_right_list_does_the_jobs(
+        missed,
+        list,
+        @effects + effects,
+        base,
+        sheet,
+        tracks,
+        dependence,
+        jobs,
+      )
+    }
+
+    fail :missed(missed, tracks)
   }
 
-  bookings = book_all(jobs) catch missed { fail :missed(missed) }
   Plan { tracks, dependence, jobs, bookings, effects: proof_only(@effects + effects) }
 }
 
 // Books the jobs of all the registers together.
-fn book_all(jobs: [Frozen<List<Job>>]) -> List<Booking> fails schedule.Missed {
+fn book_all(jobs: [Frozen<List<Job>>]) -> List<Booking> fails Missed {
   proved require every register, some_jobs in jobs {
     every job in some_jobs { job.setting.register() == register }
   }
@@ -322,8 +431,8 @@ fn book_all(jobs: [Frozen<List<Job>>]) -> List<Booking> fails schedule.Missed {
     every register, some_jobs in jobs { schedule.carry_out(result, some_jobs, register) }
   }
 
-  claim every list: List<Instruction> {
-    if are_all_done_by(jobs, list) { succeeds }
+  claim if fails missed {
+    every list: List<Instruction> { not are_all_done_by(jobs, list, missed) }
   }
 
   claim if fails missed {
@@ -347,21 +456,29 @@ fn book_all(jobs: [Frozen<List<Job>>]) -> List<Booking> fails schedule.Missed {
   }
 
   prove every list: List<Instruction> {
-    if are_all_done_by(jobs, list) {
-      every start: bus.TurnCount {
-        every end: bus.TurnCount { not schedule.overload(all_jobs, start, end) }
+    every missed: Missed {
+      if are_all_done_by(jobs, list, missed) {
+        not schedule.overload(all_jobs, missed.start, missed.deadline)
       }
     }
   } by {
-    jobs_that_are_done_have_room(jobs, list)
+    jobs_take_writes(jobs, list, missed)
+    processor.a_turn_has_one_write(list, jobs.size, missed.start, missed.deadline)
   }
 
   schedule.book(all_jobs)
 }
 
-spec fn are_all_done_by(jobs: [Frozen<List<Job>>], list: [Instruction]) -> Bool {
+// The list does all the jobs whose windows lie within the stretch.
+spec fn are_all_done_by(jobs: [Frozen<List<Job>>], list: [Instruction], missed: Missed) -> Bool {
   every register, some_jobs in jobs {
-    schedule.are_done_by(some_jobs, register, processor.writes_of(list))
+    schedule.are_done_by(
+      some_jobs,
+      register,
+      processor.writes_of(list),
+      missed.start,
+      missed.deadline,
+    )
   }
 }
 

@@ -131,6 +131,36 @@ test "an effect that's added at the end pushes no earlier one out" (
   }
 }
 
+test "a scene in pieces agrees with the plain builder" {
+  set_time_limit(120s)
+  _ = check_scene(scene_in_pieces(each(1, 2, 3), each(true, false)))
+}
+
+fn obstacle_to(effects: [Effect]) -> Obstacle {
+  _ = Plan.blank().extended(effects, Registers {}, none) catch obstacle { return obstacle }
+  panic("they fit")
+}
+
+fn tinting(area: Area, rgb: video.Rgb = 1) -> Effect {
+  Effect { name: "tint", holds: [Hold { setting: :color(0, rgb), area }] }
+}
+
+test "a misfit is tried again only with an effect that asks for something new where it's stuck" {
+  pane = tinting(Area { left: 100, right: 200, top: 30 })
+  no_help = [
+    pane,
+    tinting(Area { left: 101, top: 30 }),
+    tinting(Area { right: 96 }),
+    tinting(Area { bottom: 30 }),
+    tinting(Area { top: 31 }),
+  ]
+
+  help = tinting(Area { left: 96, right: 100 })
+  expect obstacle_to([pane]).find_help(no_help) is none
+  expect obstacle_to([pane]).find_help(no_help + [help]) == no_help.size
+  expect obstacle_to([pane, tinting(Area {}, 2)]).find_help([help]) is none
+}
+
 test "the crowded scenes have runs of misfits, and long runs between them" {
   gaps = List.filled_by(40, seed => {
     Scene { effects, base, sheet } = crowded_scene(u32(seed), true)

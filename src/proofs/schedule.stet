@@ -108,7 +108,7 @@ pub proof fn each_job_takes_a_write(
   start: Int,
   end: Int,
 ) {
-  require are_done_by(jobs, register, writes)
+  require are_done_by(jobs, register, writes, start, end)
   claim count_within(jobs, start, end) <= processor.count_writes(writes, register, start, end)
 
   if jobs.last() is some(last) {

@@ -122,11 +122,22 @@ proof fn sound_plan_delivers(plan: Plan, list: [Instruction], base: Registers, s
   }
 }
 
-// Whatever the last frame left, the list gives the register its value at each marked pixel.
-spec fn follows(list: [Instruction], dependence: Dependence, asked: Track, base: Setting) -> Bool {
+// The pixel depends on the register, and is drawn during the stretch.
+spec fn matters(pixel: bus.Pixel, missed: Missed, dependence: Dependence, base: Setting) -> Bool {
+  dependence.is_marked(base, pixel) and missed.start <= bus.turns_seen_by(pixel) <= missed.deadline
+}
+
+// Whatever the last frame left, the list gives the register its value at each pixel that matters.
+spec fn follows(
+  list: [Instruction],
+  missed: Missed,
+  dependence: Dependence,
+  asked: Track,
+  base: Setting,
+) -> Bool {
   every pixel: bus.Pixel {
     every start: Registers {
-      if dependence.is_marked(base, pixel) {
+      if matters(pixel, missed, dependence, base) {
         processor.registers_at(processor.writes_of(list), start, pixel).get(base.register())
           == asked.setting_at(base, pixel)
       }
@@ -135,6 +146,7 @@ spec fn follows(list: [Instruction], dependence: Dependence, asked: Track, base:
 }
 
 proof fn any_right_list_does_the_jobs(
+  missed: Missed,
   list: [Instruction],
   effects: [Effect],
   base: Registers,
@@ -143,15 +155,14 @@ proof fn any_right_list_does_the_jobs(
   dependence: Dependence,
   jobs: [Frozen<List<Job>>],
 ) {
-  require tracks.size == video.register_count, jobs.size == video.register_count
-  require every register: Register { track.are_asked(tracks[register].spans, effects, register) }
+  require are_tracks_of(tracks, effects), jobs.size == video.register_count
   require dependence.describes(tracks, base, sheet)
   require every register: Register {
     dependence.are_needed(jobs[register], tracks[register], base.get(register))
   }
 
-  require promise.delivers(list, effects, base, sheet)
-  claim are_all_done_by(jobs, list)
+  require delivers_across(missed, list, effects, base, sheet)
+  claim are_all_done_by(jobs, list, missed)
 
   prove every pixel: bus.Pixel {
     every register: Register {
@@ -177,14 +188,28 @@ proof fn any_right_list_does_the_jobs(
   }
 
   prove every register: Register {
-    schedule.are_done_by(jobs[register], register, processor.writes_of(list))
+    schedule.are_done_by(
+      jobs[register],
+      register,
+      processor.writes_of(list),
+      missed.start,
+      missed.deadline,
+    )
   } by {
-    needed_jobs_are_done(list, dependence, tracks[register], base.get(register), jobs[register])
+    needed_jobs_are_done(
+      list,
+      missed,
+      dependence,
+      tracks[register],
+      base.get(register),
+      jobs[register],
+    )
   }
 }
 
 proof fn needed_jobs_are_done(
   list: [Instruction],
+  missed: Missed,
   dependence: Dependence,
   asked: Track,
   base: Setting,
@@ -192,9 +217,15 @@ proof fn needed_jobs_are_done(
 ) {
   spec register = base.register()
 
-  require follows(list, dependence, asked, base), dependence.are_needed(jobs, asked, base)
+  require follows(list, missed, dependence, asked, base), dependence.are_needed(jobs, asked, base)
 
-  claim schedule.are_done_by(jobs, register, processor.writes_of(list))
+  claim schedule.are_done_by(
+    jobs,
+    register,
+    processor.writes_of(list),
+    missed.start,
+    missed.deadline,
+  )
 
   // The last frame could have left either of these.
   zeros = Registers {}
@@ -203,7 +234,7 @@ proof fn needed_jobs_are_done(
   // They differ in every register, so one of them is wrong for any pixel.
   prove zeros.get(register) != ones.get(register)
   prove every pixel: bus.Pixel {
-    if dependence.is_marked(base, pixel) {
+    if matters(pixel, missed, dependence, base) {
       processor.count_writes(processor.writes_of(list), register, 0, bus.turns_seen_by(pixel)) > 0
     }
   } by {
@@ -213,8 +244,8 @@ proof fn needed_jobs_are_done(
 
   prove every first: bus.Pixel {
     every second: bus.Pixel {
-      if dependence.is_marked(base, first)
-          and dependence.is_marked(base, second)
+      if matters(first, missed, dependence, base)
+          and matters(second, missed, dependence, base)
           and asked.setting_at(base, first) != asked.setting_at(base, second)
           and bus.turns_seen_by(first) <= bus.turns_seen_by(second) {
         processor.count_writes(
@@ -230,35 +261,72 @@ proof fn needed_jobs_are_done(
   }
 }
 
-proof fn jobs_that_are_done_have_room(jobs: [Frozen<List<Job>>], list: [Instruction]) {
-  require are_all_done_by(jobs, list)
-  claim every start: bus.TurnCount {
-    every end: bus.TurnCount { not schedule.overload(joined(jobs), start, end) }
-  }
-
-  prove every start: bus.TurnCount {
-    every end: bus.TurnCount {
-      schedule.count_within(joined(jobs), start, end) <= max(end - start, 0)
-    }
-  } by {
-    jobs_take_writes(jobs, list, start, end)
-    processor.a_turn_has_one_write(list, jobs.size, start, end)
-  }
-}
-
-proof fn jobs_take_writes(jobs: [Frozen<List<Job>>], list: [Instruction], start: Int, end: Int) {
+proof fn jobs_take_writes(jobs: [Frozen<List<Job>>], list: [Instruction], missed: Missed) {
   spec writes = processor.writes_of(list)
 
-  require are_all_done_by(jobs, list)
+  require are_all_done_by(jobs, list, missed)
 
-  claim schedule.count_within(joined(jobs), start, end)
-    <= processor.count_writes_below(writes, jobs.size, start, end)
+  claim schedule.count_within(joined(jobs), missed.start, missed.deadline)
+    <= processor.count_writes_below(writes, jobs.size, missed.start, missed.deadline)
 
   if jobs.size > 0 {
     last = jobs.size - 1
-    jobs_take_writes(jobs[..last], list, start, end)
-    schedule.each_job_takes_a_write(jobs[last], last, writes, start, end)
+    jobs_take_writes(jobs[..last], list, missed)
+    schedule.each_job_takes_a_write(jobs[last], last, writes, missed.start, missed.deadline)
   }
+}
+
+// Further effects that don't touch an obstacle leave it in the way.
+proof fn obstacle_stays(
+  obstacle: Obstacle,
+  effects: [Effect],
+  more: [Effect],
+  count: Size,
+  base: Registers,
+  sheet: read Sheet?,
+) {
+  spec all = effects + more[..count]
+
+  require count <= more.size, obstacle.stops(effects, base, sheet), obstacle.is_untouched_by(more)
+
+  claim not promise.can_fit(all, base, sheet)
+
+  prove every pixel: bus.Pixel {
+    every setting: Setting {
+      effect.asks(all, setting, pixel)
+        == (effect.asks(effects, setting, pixel) or effect.asks(more[..count], setting, pixel))
+    }
+  }
+
+  if obstacle is :missed(missed, _) and promise.all_agree(all, base) {
+    prove every pixel: bus.Pixel {
+      if missed.start <= bus.turns_seen_by(pixel) <= missed.deadline {
+        promise.requested(all, base, pixel) == promise.requested(effects, base, pixel)
+      }
+    } by {
+      same_asks_same_request(all, effects, base, pixel)
+    }
+  }
+}
+
+proof fn same_asks_same_request(
+  these: [Effect],
+  those: [Effect],
+  base: Registers,
+  pixel: bus.Pixel,
+) {
+  spec first = promise.requested(these, base, pixel)
+  spec second = promise.requested(those, base, pixel)
+
+  require promise.all_agree(these, base)
+  require every setting: Setting {
+    effect.asks(these, setting, pixel) == effect.asks(those, setting, pixel)
+  }
+
+  claim first == second
+
+  prove every register: Register { first.get(register) == second.get(register) }
+  video.registers_are_their_settings(first, second)
 }
 
 // With no effects, a list can just set every register in the blank lines.
