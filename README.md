@@ -112,4 +112,5 @@ Measured with bench/main.stet, on one x86-64 core:
 | The demo's scene, 670 writes | 0.1 ms | 0.03 ms |
 | A write in every free slot of the picture, 12,480 of them | 1 ms | 0.2 ms |
 
-Each misfit adds the cost of a few more weaves.
+Each misfit usually adds the cost of a few more weaves. If it's the first of a chain of effects that
+each hide the last one's edge, it can add one for each link.

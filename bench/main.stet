@@ -26,6 +26,15 @@ fn recolored(effect: Effect) -> Effect {
   }
 }
 
+// None of these fits, and each is touched by the next.
+fn palettes_upward() -> List<Effect> {
+  List.filled_by(beamfx.height, i => {
+    line = Area { top: beamfx.height - 1 - i, bottom: beamfx.height - i }
+    holds = List.filled_by(14, ink => Hold { setting: :color(u8(ink), u32(i + 1)), area: line })
+    Effect { name: "palette", holds }
+  })
+}
+
 fn time_once(title: Str, effects: [Effect]) {
   start = Clock.monotonic()
   woven = beamfx.weave_what_fits(effects, Registers {})
@@ -64,4 +73,5 @@ fn main() {
     .flat_map(whole => whole.holds.map(hold => Effect { name: whole.name, holds: [hold] }))
   time_once("a full bus in crumbs, and a misfit", crumbs + [fog])
   time_once("a full bus in crumbs, and as many again", crumbs + crumbs.map(recolored))
+  time_once("too many colors on each line, from the bottom up", palettes_upward())
 }

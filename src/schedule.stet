@@ -77,6 +77,12 @@ pub spec fn overload(jobs: [Job], start: Int, end: Int) -> Bool {
   count_within(jobs, start, end) > max(end - start, 0)
 }
 
+pub fn Missed.applies_to(self, jobs: [Job]) -> Bool {
+  claim result == overload(jobs, @start, @deadline)
+
+  jobs.count(job => @start <= job.opens and job.closes <= @deadline) > max(@deadline - @start, 0)
+}
+
 // No stretch that ends at this deadline is overloaded.
 spec fn have_room(jobs: [Job], deadline: Int) -> Bool {
   every start: TurnCount { not overload(jobs, start, deadline) }

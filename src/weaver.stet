@@ -349,8 +349,11 @@ fn Plan.with_longer_run(
         == @effects + effects[..end]
     }
 
+    // While the same stretch stays overloaded, it's kept as the obstacle. Moving on to one that the
+    // help brought with it could lead through all the effects, and again for the next misfit.
+    suspect: Missed? = if obstacle is :missed(missed, _) { missed } else { none }
     count += 1 + try help
-    plan = @extended(effects[..count], base, sheet) catch next {
+    plan = @extended(effects[..count], base, sheet, suspect) catch next {
       obstacle = next
       continue
     }
@@ -359,8 +362,14 @@ fn Plan.with_longer_run(
   }
 }
 
-fn Plan.extended(self, effects: [Effect], base: Registers, sheet: read Sheet?) -> Plan
-    fails Obstacle {
+// If the bus is overloaded, the obstacle is the `suspect` stretch if that's so, or else the first.
+fn Plan.extended(
+  self,
+  effects: [Effect],
+  base: Registers,
+  sheet: read Sheet?,
+  suspect: Missed? = none,
+) -> Plan fails Obstacle {
   proved require @is_sound(base, sheet)
   claim if succeeds {
     result.effects == @effects + effects and result.dependence is not none
@@ -396,7 +405,7 @@ fn Plan.extended(self, effects: [Effect], base: Registers, sheet: read Sheet?) -
       and dependence.are_needed(jobs[register], tracks[register], base.get(register))
   }
 
-  bookings = book_all(jobs) catch missed {
+  bookings = book_all(jobs, suspect) catch missed {
     prove every list: List<Instruction> {
       if delivers_across(missed, list, @effects + effects, base, sheet) {
         are_all_done_by(jobs, list, missed)
@@ -421,7 +430,7 @@ fn Plan.extended(self, effects: [Effect], base: Registers, sheet: read Sheet?) -
 }
 
 // Books the jobs of all the registers together.
-fn book_all(jobs: [Frozen<List<Job>>]) -> List<Booking> fails Missed {
+fn book_all(jobs: [Frozen<List<Job>>], suspect: Missed?) -> List<Booking> fails Missed {
   proved require every register, some_jobs in jobs {
     every job in some_jobs { job.setting.register() == register }
   }
@@ -466,6 +475,7 @@ fn book_all(jobs: [Frozen<List<Job>>]) -> List<Booking> fails Missed {
     processor.a_turn_has_one_write(list, jobs.size, missed.start, missed.deadline)
   }
 
+  if suspect is some(missed) and missed.applies_to(all_jobs) { fail missed }
   schedule.book(all_jobs)
 }
 

@@ -136,8 +136,8 @@ test "a scene in pieces agrees with the plain builder" {
   _ = check_scene(scene_in_pieces(each(1, 2, 3), each(true, false)))
 }
 
-fn obstacle_to(effects: [Effect]) -> Obstacle {
-  _ = Plan.blank().extended(effects, Registers {}, none) catch obstacle { return obstacle }
+fn obstacle_to(effects: [Effect], suspect: Missed? = none) -> Obstacle {
+  _ = Plan.blank().extended(effects, Registers {}, none, suspect) catch obstacle { return obstacle }
   panic("they fit")
 }
 
@@ -159,6 +159,14 @@ test "a misfit is tried again only with an effect that asks for something new wh
   expect obstacle_to([pane]).find_help(no_help) is none
   expect obstacle_to([pane]).find_help(no_help + [help]) == no_help.size
   expect obstacle_to([pane, tinting(Area {}, 2)]).find_help([help]) is none
+}
+
+test "a stretch that's still overloaded stays the obstacle, though an earlier one is too" {
+  (low, high) = (tinting(Area { left: 100, top: 30 }), tinting(Area { left: 100, bottom: 5 }))
+  :missed(suspect, _) = obstacle_to([low]) else panic("it doesn't clash")
+  expect obstacle_to([low, high]) is :missed(first, _) and first.deadline < suspect.deadline
+  expect obstacle_to([low, high], suspect) is :missed(same, _) and same == suspect
+  expect obstacle_to([high], suspect) is :missed(other, _) and other != suspect
 }
 
 test "the crowded scenes have runs of misfits, and long runs between them" {
