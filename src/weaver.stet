@@ -1,6 +1,6 @@
 // The builder, which decides which effects fit and weaves those into one list.
 
-part proofs/weaver
+part obstacle, proofs/weaver
 
 import ./bus
 import ./dependence { Dependence }
@@ -121,106 +121,6 @@ pub fn weave_what_fits(effects: [Effect], base: Registers, sheet: read Sheet?) -
   list = schedule.emit(plan.bookings)
   proof sound_plan_delivers(plan, list, base, sheet)
   Woven { list, misfits }
-}
-
-// Why some effects don't fit. `missed` also has the tracks that they ask for.
-type Obstacle = clash(Register, bus.Pixel) | missed(Missed, List<Frozen<Track>>)
-
-spec fn Obstacle.is_on_screen(self) -> Bool {
-  if self is :missed(missed, _) { missed.deadline >= bus.turns_seen_by(0) } else { true }
-}
-
-// The effects clash, or no list could get even the pixels at the overloaded stretch right.
-spec fn Obstacle.stops(self, effects: [Effect], base: Registers, sheet: read Sheet?) -> Bool {
-  match self {
-    :clash(_, _) => have_clash(effects)
-    :missed(missed, tracks) => are_tracks_of(tracks, effects)
-      and every list: List<Instruction> { not delivers_across(missed, list, effects, base, sheet) }
-  }
-}
-
-spec fn have_clash(effects: [Effect]) -> Bool {
-  any pixel: bus.Pixel {
-    any first: Setting {
-      any second: Setting {
-        first != second
-          and first.register() == second.register()
-          and effect.asks(effects, first, pixel)
-          and effect.asks(effects, second, pixel)
-      }
-    }
-  }
-}
-
-spec fn are_tracks_of(tracks: [Frozen<Track>], effects: [Effect]) -> Bool {
-  tracks.size == video.register_count
-    and every register: Register { track.are_asked(tracks[register].spans, effects, register) }
-}
-
-spec fn delivers_across(
-  missed: Missed,
-  list: [Instruction],
-  effects: [Effect],
-  base: Registers,
-  sheet: read Sheet?,
-) -> Bool {
-  every pixel: bus.Pixel {
-    if missed.start <= bus.turns_seen_by(pixel) <= missed.deadline {
-      promise.delivers_at(pixel, list, promise.requested(effects, base, pixel), sheet)
-    }
-  }
-}
-
-// Finds the first of some further effects that might clear the obstacle. Nothing clears a clash,
-// and an overload stays unless something new is asked of the pixels that are drawn during it.
-fn Obstacle.find_help(self, effects: [Effect]) -> Size? {
-  proved require if self is :missed(_, tracks) { tracks.size == video.register_count }
-  claim if result is some(found) { found < effects.size }
-  claim @is_untouched_by(effects[..result else effects.size])
-
-  :missed(missed, tracks) = self else return none
-  (start, end) = (bus.first_to_see(missed.start), bus.first_to_see(missed.deadline + 1))
-  effects.find_where(effect => {
-    effect.holds.any(hold => not tracks[hold.setting.register()].includes(hold, start, end))
-  })
-}
-
-spec fn Obstacle.is_untouched_by(self, effects: [Effect]) -> Bool {
-  :missed(missed, tracks) = self else return true
-  tracks.size == video.register_count and every pixel: bus.Pixel {
-    every setting: Setting {
-      if missed.start <= bus.turns_seen_by(pixel) <= missed.deadline
-          and effect.asks(effects, setting, pixel) {
-        track.covers(tracks[setting.register()].spans, setting, pixel)
-      }
-    }
-  }
-}
-
-fn Obstacle.explain(self, effects: [Effect], index: Size, kept: [Size]) -> Misfit {
-  require index < effects.size
-  proved require @is_on_screen()
-  claim result.index == index and result.name == effects[index].name
-  claim 0 <= result.line < bus.height
-
-  name = effects[index].name
-  match self {
-    :clash(register, pixel) => {
-      rival = kept.first_where(other => effects[other].asks_for(register, pixel)) else index
-      Misfit { index, name, line: pixel / bus.width, reason: :clash(effects[rival].name) }
-    }
-    :missed(missed, _) => {
-      // Every line of the picture has turns before its first pixel, so the last turn that would
-      // have been in time is on the same line as the pixel that needed the write.
-      line = bus.position_of(missed.deadline - 1).line
-      Misfit {
-        index,
-        name,
-        line,
-        reason: if missed.start == missed.deadline { :between_slots } else { :bus_full },
-      }
-    }
-  }
 }
 
 // A set of effects that fit. The lists go by register, and a plan that's extended shares the parts
@@ -362,7 +262,7 @@ fn Plan.with_longer_run(
   }
 }
 
-// If the bus is overloaded, the obstacle is the `suspect` stretch if that's so, or else the first.
+// Where several stretches are overloaded, it fails with `suspect` if that's one, or else the first.
 fn Plan.extended(
   self,
   effects: [Effect],
