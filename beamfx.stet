@@ -110,7 +110,11 @@ pub fn wrap_offset(distance: Int) -> Offset { video.wrap_offset(distance) }
 // Stores a list in four bytes for each instruction.
 pub fn encode(list: [Instruction]) -> List<u8> { instructions.encode(list) }
 
-pub fn decode(bytes: [u8]) -> List<Instruction> fails BadList { instructions.decode(bytes) }
+pub fn decode(bytes: [u8]) -> List<Instruction> fails BadList {
+  claim never panics
+
+  instructions.decode(bytes)
+}
 
 // Lists the writes that a list makes in one frame, each with its bus slot.
 pub fn timeline(list: [Instruction]) -> List<Write> {

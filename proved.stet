@@ -1,6 +1,7 @@
 // Claims about the calls that a game makes, where no one function of the package can carry them.
 
 import ./beamfx { Beam, Effect, Instruction, Pixel, Registers, Rgb, Sheet }
+import ./src/beam { is_drawn }
 import ./src/processor
 import ./src/promise
 import ./src/video
@@ -14,6 +15,19 @@ pub fn run_is_safe(edit beam: Beam, list: [Instruction], sheet: Sheet) {
   claim terminates
 
   _ = beam.run(list, sheet)
+}
+
+// Whatever the list, each pixel is drawn from what the registers hold as the beam passes it.
+pub fn run_follows_list(edit beam: Beam, list: [Instruction], sheet: Sheet) -> List<Rgb> {
+  claim is_drawn(
+    result,
+    processor.writes_of(list),
+    old beam.registers,
+    sheet,
+    beamfx.width * beamfx.height,
+  )
+
+  copy beam.run(list, sheet)
 }
 
 // A list that's saved and loaded again is the same list.

@@ -36,6 +36,8 @@ pub data Effect { name: Text, holds: List<Hold> = [] }
 
 // Asks for a register to have a value throughout an area.
 pub fn Effect.hold(edit self, setting: Setting, area: Area = Area {}) {
+  claim @holds == old @holds + [Hold { setting, area }] and @name == old @name
+
   @holds.push(Hold { setting, area })
 }
 
