@@ -100,7 +100,6 @@ pub fn weave_what_fits(effects: [Effect], base: Registers, sheet: read Sheet? = 
     weaver.first_effects_are_kept(count, effects, woven.misfits, base, sheet)
   }
 
-  prove effects[..effects.size] == effects
   woven
 }
 

@@ -200,6 +200,8 @@ fn latest_starts(jobs: [Job]) -> List<TurnCount> {
   var starts = List.filled(jobs.size, TurnCount(0)), taken = TurnSet {}, start = bus.turn_count
   for i, job in reverse jobs {
     invariant every turn in 0..start { not taken.has(turn) }
+
+    // Each job that's been seen has taken a turn before its deadline.
     invariant every deadline: TurnCount {
       count_due(jobs[i..], deadline) <= taken.count_before(deadline)
     }

@@ -87,27 +87,6 @@ pub fn Registers.get(self, register: Register) -> Setting {
   }
 }
 
-pub proof fn registers_are_their_settings(first: Registers, second: Registers) {
-  require every register: Register { first.get(register) == second.get(register) }
-  claim first == second
-
-  prove every ink in 0..ink_count {
-    first.get(ink) == second.get(ink) and first.colors[ink] == second.colors[ink]
-  }
-
-  prove every view in 0..view_count {
-    first.get(first_scroll_x + view) == second.get(first_scroll_x + view)
-      and first.scroll_x[view] == second.scroll_x[view]
-  }
-
-  prove every view in 0..view_count {
-    first.get(first_scroll_y + view) == second.get(first_scroll_y + view)
-      and first.scroll_y[view] == second.scroll_y[view]
-  }
-
-  prove first.get(view_register) == second.get(view_register)
-}
-
 pub fn Registers.set(edit self, setting: Setting) {
   claim every register: Register {
     @get(register)

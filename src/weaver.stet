@@ -81,7 +81,6 @@ pub fn weave_what_fits(effects: [Effect], base: Registers, sheet: read Sheet?) -
   var index = 0, batch_size = effects.size
   while index < effects.size {
     decreases effects.size - index
-    invariant every earlier in kept { earlier < effects.size }
     invariant 0 <= index <= effects.size and are_named(misfits, effects[..index])
     invariant plan.effects == accepted(effects[..index], misfits)
     invariant plan.is_sound(base, sheet)
@@ -190,7 +189,6 @@ fn Plan.with_next_run(
   var count = batch_size.clamp(1, effects.size)
   loop {
     decreases count
-    invariant 1 <= count <= effects.size
 
     plan = @extended(effects[..count], base, sheet) catch obstacle {
       if count == 1 {
@@ -228,9 +226,11 @@ fn Plan.with_longer_run(
   var count = 1, obstacle = alone
   loop {
     decreases effects.size - count
+
+    // The obstacle stops this run, and no shorter one fits.
     invariant 1 <= count <= effects.size
       and obstacle.stops(@effects + effects[..count], base, sheet)
-    invariant every end in 1..count { not promise.can_fit(@effects + effects[..end], base, sheet) }
+      and every end in 1..count { not promise.can_fit(@effects + effects[..end], base, sheet) }
 
     help = obstacle.find_help(effects[count..])
     spec skipped = help else effects.size - count
@@ -245,8 +245,6 @@ fn Plan.with_longer_run(
         base,
         sheet,
       )
-      prove @effects + effects[..count] + effects[count..][..skipped][..end - count]
-        == @effects + effects[..end]
     }
 
     // While the same stretch stays overloaded, it's kept as the obstacle. Moving on to one that the

@@ -69,8 +69,6 @@ proof fn opening_changes_no_deadline(before: [Job], after: [Job], jobs: [Job], n
   claim every deadline: TurnCount {
     count_due(after + jobs[next + 1..], deadline) == count_due(before + jobs[next..], deadline)
   }
-
-  prove jobs[next..] == [jobs[next]] + jobs[next + 1..]
 }
 
 // Doing the open job that closes first takes a turn from no job that needs it more.

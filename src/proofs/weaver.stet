@@ -32,7 +32,6 @@ pub proof fn first_effects_are_kept(
 
   if misfits.first() is some(first) and first.index < count {
     none_is_missing(effects[..first.index], misfits)
-    prove effects[..count] == effects[..first.index] + effects[first.index..count]
   }
 }
 
@@ -291,13 +290,6 @@ proof fn obstacle_stays(
 
   claim not promise.can_fit(all, base, sheet)
 
-  prove every pixel: bus.Pixel {
-    every setting: Setting {
-      effect.asks(all, setting, pixel)
-        == (effect.asks(effects, setting, pixel) or effect.asks(more[..count], setting, pixel))
-    }
-  }
-
   if obstacle is :missed(missed, _) and promise.all_agree(all, base) {
     prove every pixel: bus.Pixel {
       if missed.start <= bus.turns_seen_by(pixel) <= missed.deadline {
@@ -326,7 +318,6 @@ proof fn same_asks_same_request(
   claim first == second
 
   prove every register: Register { first.get(register) == second.get(register) }
-  video.registers_are_their_settings(first, second)
 }
 
 // With no effects, a list can just set every register in the blank lines.
