@@ -42,13 +42,14 @@ The demo draws a sunset over a lake with thirteen effects, and reports one more 
 | `weave_what_fits(effects, base, sheet)` | Returns the misfits, and a list for the other effects. Earlier effects have priority. |
 | `Beam.run(list, sheet)` | Draws a frame, and returns its 0xRRGGBB pixels row by row. |
 | `timeline(list)` | Lists each write with its line and bus slot. |
-| `encode(list)`, `decode(bytes)` | Save and load a list, at four bytes an instruction. |
+| `encode(list)`, `decode(bytes)` | Save and load a list, at four bytes an instruction. There's no length or checksum, so a file that's cut between two words loads as a shorter list. |
 | `effects.…` | `ripple`, `reflection`, `gradient`, `color_bars`, `split_screen`, and `line_by_line` for your own. |
 
 **A list that's woven with a sheet is right only for that sheet,** since it may change a color
 wherever that ink isn't shown. Leave the sheet out for a list that's right for any artwork. Then at
-most 13 registers that a line needs can change as it begins, and within a line, a color can change
-only at every eighth pixel.
+most 13 colors can change as a line begins, or fewer if the view or its scrolling changes too, and
+within a line, a color can change only at every eighth pixel. With or without a sheet, that's also
+the only place where the view or its scrolling can change, so a split screen's sides belong there.
 
 **Put effects that need each other side by side in the list,** as with the two halves of a split
 screen. If a misfit comes between them, they may be left out too.
@@ -78,8 +79,9 @@ defines the builder's promise.
   line of the screen. Which line, and the reason, are only tested.
 - If no holds clash and any list at all could show all the effects, none is left out. Likewise, if the
   first few fit, none of those is left out, whatever comes after them.
-- An effect is left out only if it can't be shown beside those that were kept before it, either alone
-  or together with the next effect, the next two, and so on.
+- An effect is left out only if it doesn't fit beside those that were kept before it, either alone or
+  together with the next effect, the next two, and so on. Effects don't fit if their holds clash, even
+  where that wouldn't show, or if no list could show them.
 - For any list, the processor never makes two writes in one bus slot, or one in a fetch's slot.
 - For any list, `Beam.run` draws each pixel from what the registers hold as the beam passes it, and
   never allocates, frees, panics or hangs.
@@ -97,6 +99,8 @@ through a list, and which ink a pixel shows. That those match "The console" abov
 - Each misfit's line and reason, and the effect that a clash names. They're compared with a plain
   builder, on many scenes of up to six effects and a few longer ones. Many scenes of up to eighty are
   also compared with plans that are made without batches.
+- That an effect which is added at the end pushes no earlier one out, where there's a misfit among the
+  earlier ones too.
 - That a list has no needless move. Waits are kept few, but not always the fewest.
 - The layout of the words, and the offset that `decode` reports for a bad one.
 - The ready-made effects. The proofs cover whatever holds they make, but not that those are the right
