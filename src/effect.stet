@@ -1,6 +1,7 @@
 // What a game asks for: registers that hold certain values across parts of the picture.
 
 import ./bus { Pixel }
+import ./change { Change }
 import ./video { Register, Setting }
 
 // The pixels in the columns `left..right` of the lines `top..bottom`. A side that's left out is the
@@ -31,6 +32,9 @@ pub fn Area.on_screen(self) -> Area? {
 
 pub data Hold { setting: Setting, area: Area }
 
+// Changes one register across an area, on top of the holds and the layers before it.
+pub data Layer { change: Change, area: Area }
+
 // An effect is shown whole or not at all.
 pub data Effect { name: Text, holds: List<Hold> = [] }
 
@@ -52,6 +56,19 @@ pub spec fn any_hold_asks(holds: [Hold], setting: Setting, pixel: Pixel) -> Bool
 // One of the effects asks for this setting at this pixel.
 pub spec fn asks(effects: [Effect], setting: Setting, pixel: Pixel) -> Bool {
   any effect in effects { any_hold_asks(effect.holds, setting, pixel) }
+}
+
+pub spec fn Layer.is_over(self, pixel: Pixel) -> Bool {
+  @area.has(pixel % bus.width, pixel / bus.width)
+}
+
+// What a setting becomes at a pixel, once each layer that's over it has applied in turn.
+pub spec fn after_layers(layers: [Layer], beneath: Setting, pixel: Pixel) -> Setting {
+  claim result.register() == beneath.register()
+
+  last = layers.last() else return beneath
+  earlier = after_layers(layers[..layers.size - 1], beneath, pixel)
+  if last.is_over(pixel) { last.change.applied_to(earlier) } else { earlier }
 }
 
 internal fn Effect.asks_for(self, register: Register, pixel: Pixel) -> Bool {

@@ -1,7 +1,9 @@
 // A track is all that's asked of one register, as spans of pixels in the order of the beam.
 
+part layering
+
 import ./bus { Edge, Pixel }
-import ./effect { Effect, Hold, any_hold_asks, asks }
+import ./effect { Effect, Hold, Layer, after_layers, any_hold_asks, asks }
 import ./video { Register, Setting }
 
 pub data Span { setting: Setting, start: Pixel, end: Edge } where start < end

@@ -54,3 +54,32 @@ test "a merge keeps what's asked, or finds the first clash" (first: [Stroke], se
 
   for i in 1..merged.spans.size { expect merged.spans[i - 1].end <= merged.spans[i].start }
 }
+
+fn cover_in(rgb: video.Rgb, area: Area) -> Layer { Layer { change: :cover(:color(0, rgb)), area } }
+
+test "a layer applies to the holds beneath it, and to the base between them" {
+  track = Track().merged(spans_of([color_in(255, Area { top: 1, bottom: 3 })]))
+  shade = Layer { change: :tint(0, 0, 170), area: Area { top: 2, bottom: 4 } }
+  expect outline(track.under([shade], :color(0, 9)))
+    == [(9, 0, 320), (255, 320, 640), (85, 640, 960), (3, 960, 1280), (9, 1280, 76_800)]
+}
+
+test "the later layer is on top, and the edges that it hides are gone" {
+  patch = cover_in(1, Area { left: 3, right: 101, bottom: 1 })
+  lid = cover_in(2, Area { bottom: 2 })
+  expect outline(Track().under([patch, lid], :color(0, 9))) == [(2, 0, 640), (9, 640, 76_800)]
+  expect outline(Track().under([lid, patch], :color(0, 9)))
+    == [(2, 0, 3), (1, 3, 101), (2, 101, 640), (9, 640, 76_800)]
+}
+
+test "a layer changes only its own register, and only on the screen" {
+  layers = [
+    cover_in(1, Area { left: Int.min_value(), top: 239, right: 8, bottom: Int.max_value() }),
+    cover_in(2, Area { top: 240, bottom: 300 }),
+    cover_in(3, Area { left: 9, right: 3 }),
+    Layer { change: :cover(:color(1, 4)), area: Area {} },
+  ]
+
+  expect outline(Track().under(layers, :color(0, 9)))
+    == [(9, 0, 76_480), (1, 76_480, 76_488), (9, 76_488, 76_800)]
+}
