@@ -5,6 +5,7 @@ pub module
 
 import ./src/beam
 import ./src/bus
+import ./src/change
 import ./src/effect
 import ./src/instructions
 import ./src/processor
@@ -36,10 +37,13 @@ pub type Instruction = instructions.Instruction
 pub type Write = processor.Write
 
 pub type Area = effect.Area
+pub type Change = change.Change
 pub type Effect = effect.Effect
 pub type Hold = effect.Hold
+pub type Layer = effect.Layer
 pub type Misfit = weaver.Misfit
 pub type Reason = weaver.Reason
+pub type Strength = change.Strength
 pub type Woven = weaver.Woven
 
 pub data DoesNotFit { misfits: List<Misfit> }
@@ -49,7 +53,7 @@ pub DoesNotFit is Shown {
 }
 
 // Weaves the effects into one list, or fails if they don't all fit. Wherever no effect holds a
-// register, it has its value in `base`.
+// register, it has its value in `base`. The effects' layers then apply on top, in order.
 //
 // With no sheet, the list is right for any artwork. With one, a color can also be changed wherever
 // its ink isn't shown, so more effects fit, but the list has to be woven again if the sheet

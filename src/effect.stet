@@ -1,4 +1,5 @@
-// What a game asks for: registers that hold certain values across parts of the picture.
+// What a game asks for: registers that hold certain values across parts of the picture, and layers
+// that change those values.
 
 import ./bus { Pixel }
 import ./change { Change }
@@ -36,13 +37,22 @@ pub data Hold { setting: Setting, area: Area }
 pub data Layer { change: Change, area: Area }
 
 // An effect is shown whole or not at all.
-pub data Effect { name: Text, holds: List<Hold> = [] }
+pub data Effect { name: Text, holds: List<Hold> = [], layers: List<Layer> = [] }
 
 // Asks for a register to have a value throughout an area.
 pub fn Effect.hold(edit self, setting: Setting, area: Area = Area {}) {
   claim @holds == old @holds + [Hold { setting, area }] and @name == old @name
+  claim @layers == old @layers
 
   @holds.push(Hold { setting, area })
+}
+
+// Changes a register throughout an area, on top of the effect's other layers.
+pub fn Effect.layer(edit self, change: Change, area: Area = Area {}) {
+  claim @layers == old @layers + [Layer { change, area }] and @name == old @name
+  claim @holds == old @holds
+
+  @layers.push(Layer { change, area })
 }
 
 pub spec fn Hold.asks(self, setting: Setting, pixel: Pixel) -> Bool {
@@ -58,8 +68,21 @@ pub spec fn asks(effects: [Effect], setting: Setting, pixel: Pixel) -> Bool {
   any effect in effects { any_hold_asks(effect.holds, setting, pixel) }
 }
 
+// All the effects' layers, in the order that they apply.
+pub spec fn layers_of(effects: [Effect]) -> [Layer] { effects.flat_map(effect => effect.layers) }
+
 pub spec fn Layer.is_over(self, pixel: Pixel) -> Bool {
   @area.has(pixel % bus.width, pixel / bus.width)
+}
+
+// Whether the layer is over any of the pixels `start..end`.
+internal fn Layer.reaches(self, start: bus.Edge, end: bus.Edge) -> Bool {
+  area = @area.on_screen() else return false
+  for y in max(area.top, start / bus.width)..min(area.bottom, end.ceil_div(bus.width)) {
+    if max(y * bus.width + area.left, start) < min(y * bus.width + area.right, end) { return true }
+  }
+
+  false
 }
 
 // What a setting becomes at a pixel, once each layer that's over it has applied in turn.

@@ -2,7 +2,7 @@
 
 part of weaver
 
-// Why some effects don't fit. `missed` also has the tracks that they ask for.
+// Why some effects don't fit. `missed` also has the tracks of their holds.
 type Obstacle = clash(Register, bus.Pixel) | missed(Missed, List<Frozen<Track>>)
 
 spec fn Obstacle.is_on_screen(self) -> Bool {
@@ -61,6 +61,7 @@ fn Obstacle.find_help(self, effects: [Effect]) -> Size? {
   (start, end) = (bus.first_to_see(missed.start), bus.first_to_see(missed.deadline + 1))
   effects.find_where(effect => {
     effect.holds.any(hold => not tracks[hold.setting.register()].includes(hold, start, end))
+      or effect.layers.any(layer => layer.reaches(start, end))
   })
 }
 

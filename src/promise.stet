@@ -2,7 +2,7 @@
 // windows or bookings.
 
 import ./bus { Pixel }
-import ./effect { Effect, Hold, any_hold_asks, asks }
+import ./effect { Effect, Hold, Layer, after_layers, any_hold_asks, asks, layers_of }
 import ./instructions { Instruction }
 import ./processor { registers_at, writes_of }
 import ./video { Register, Registers, Setting, Sheet, depends_on }
@@ -39,20 +39,42 @@ pub spec fn can_fit(effects: [Effect], base: Registers, sheet: read Sheet?) -> B
   all_agree(effects, base) and any list: List<Instruction> { delivers(list, effects, base, sheet) }
 }
 
-// No hold is overruled by another, so `requested` has what each one asks for.
+// No hold is overruled by another, so `beneath_layers` has what each one asks for.
 pub spec fn all_agree(effects: [Effect], base: Registers) -> Bool {
   every pixel: Pixel {
     every setting: Setting {
       if asks(effects, setting, pixel) {
-        requested(effects, base, pixel).get(setting.register()) == setting
+        beneath_layers(effects, base, pixel).get(setting.register()) == setting
       }
     }
   }
 }
 
-// What the registers should hold at a pixel: the base, with the setting of each hold that covers
-// it.
+// What the registers should hold at a pixel: what the holds and the base give, and then each layer.
 pub spec fn requested(effects: [Effect], base: Registers, pixel: Pixel) -> Registers {
+  opaque
+
+  claim every register: Register {
+    result.get(register)
+      == after_layers(layers_of(effects), beneath_layers(effects, base, pixel).get(register), pixel)
+  }
+
+  with_layers(layers_of(effects), beneath_layers(effects, base, pixel), pixel)
+}
+
+spec fn with_layers(layers: [Layer], start: Registers, pixel: Pixel) -> Registers {
+  claim every register: Register {
+    result.get(register) == after_layers(layers, start.get(register), pixel)
+  }
+
+  last = layers.last() else return start
+  earlier = with_layers(layers[..layers.size - 1], start, pixel)
+  if not last.is_over(pixel) { return earlier }
+  earlier.after(last.change.applied_to(earlier.get(last.change.register())))
+}
+
+// The base, with the setting of each hold that has the pixel in its area.
+pub spec fn beneath_layers(effects: [Effect], base: Registers, pixel: Pixel) -> Registers {
   opaque
 
   claim every register: Register {

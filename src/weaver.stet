@@ -4,7 +4,7 @@ part obstacle, proofs/weaver
 
 import ./bus
 import ./dependence { Dependence }
-import ./effect { Effect }
+import ./effect { Effect, Layer }
 import ./instructions { Instruction }
 import ./processor
 import ./promise
@@ -125,7 +125,9 @@ pub fn weave_what_fits(effects: [Effect], base: Registers, sheet: read Sheet?) -
 // A set of effects that fit. The lists go by register, and a plan that's extended shares the parts
 // that stay the same, so an effect that's refused leaves nothing to undo.
 type Plan {
-  tracks: List<Frozen<Track>>,
+  held: List<Frozen<Track>>,    // What the holds ask for.
+  layers: List<Layer>,          // Those of every register, in order.
+  tracks: List<Frozen<Track>>,  // The final values, which are all that need writes.
   dependence: Frozen<Dependence>?,
   jobs: List<Frozen<List<Job>>>,
   bookings: List<Booking>,
@@ -153,8 +155,11 @@ spec fn Plan.is_sound(self, base: Registers, sheet: read Sheet?) -> Bool {
 
 // Has no writes yet, not even for the base registers. Extending it works them out.
 fn Plan.blank() -> Plan {
+  tracks = List.filled(video.register_count, Frozen.of(Track()))
   Plan {
-    tracks: List.filled(video.register_count, Frozen.of(Track())),
+    held: tracks,
+    layers: [],
+    tracks,
     dependence: none,
     jobs: [],
     bookings: [],
@@ -278,11 +283,23 @@ fn Plan.extended(
   claim if fails obstacle { obstacle.is_on_screen() }
 
   added = track.spans_by_register(effects)
-  is_touched = added.map(spans => not spans.is_empty())
-  tracks = merge_tracks(@tracks, added)
+  new_layers = effects.flat_map(effect => effect.layers)
+  is_touched = List.filled_by(video.register_count, register => {
+    not added[register].is_empty() or any_changes(new_layers, register)
+  })
+
+  held = merge_tracks(@held, added)
   prove every register: Register {
-    track.are_asked(tracks[register].spans, @effects + effects, register)
+    track.are_asked(held[register].spans, @effects + effects, register)
   }
+
+  // A new hold goes beneath the old layers too, so all of its register's are applied again.
+  layers = @layers + new_layers
+  tracks = List.filled_by(video.register_count, register => {
+    if not is_touched[register] { return @tracks[register] }
+    if not any_changes(layers, register) { return held[register] }
+    Frozen.of(held[register].under(layers, base.get(register)))
+  })
 
   prove every register: Register {
     is_touched[register] or identical(tracks[register], @tracks[register])
@@ -321,10 +338,14 @@ fn Plan.extended(
       )
     }
 
-    fail :missed(missed, tracks)
+    fail :missed(missed, held)
   }
 
-  Plan { tracks, dependence, jobs, bookings, effects: proof_only(@effects + effects) }
+  Plan { held, layers, tracks, dependence, jobs, bookings, effects: proof_only(@effects + effects) }
+}
+
+fn any_changes(layers: [Layer], register: Register) -> Bool {
+  layers.any(layer => layer.change.register() == register)
 }
 
 // Books the jobs of all the registers together.

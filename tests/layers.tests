@@ -1,0 +1,138 @@
+// Scenes with layers, as a game would write them. They're woven for any artwork unless they say so.
+
+import beamfx { Area, Change, Effect, Reason, Registers, Setting, Sheet, Woven }
+
+fn holding(name: Str, setting: Setting, area: Area = Area {}) -> Effect {
+  var effect = Effect { name }
+  effect.hold(setting, area)
+  effect
+}
+
+fn layering(name: Str, change: Change, area: Area = Area {}) -> Effect {
+  var effect = Effect { name }
+  effect.layer(change, area)
+  effect
+}
+
+fn lines(first: Int, last: Int) -> Area { Area { top: first, bottom: last + 1 } }
+
+fn woven(wanted: [Effect], base: Registers = Registers {}) -> Woven {
+  beamfx.weave_what_fits(wanted, base)
+}
+
+fn misfits(scene: Woven) -> List<(Text, Int, Reason)> {
+  scene.misfits.map(misfit => (misfit.name, misfit.line, misfit.reason))
+}
+
+fn moves(scene: Woven) -> Int { scene.list.count(instruction => instruction is :move(_)) }
+
+// What the registers hold as the beam passes a pixel.
+fn registers_at(scene: Woven, x: Int, y: Int) -> Registers {
+  var registers = Registers { colors: [0xbad; 16], scroll_x: [77, 77], scroll_y: [77, 77], view: 1 }
+  for write in beamfx.timeline(scene.list) {
+    if write.position.first_pixel() <= y * 320 + x { registers.set(write.setting) }
+  }
+
+  registers
+}
+
+// The frame for a sheet that's all ink 0.
+fn picture(scene: Woven) -> List<beamfx.Rgb> {
+  var beam = beamfx.Beam()
+  copy beam.run(scene.list, Sheet())
+}
+
+test "a cover lies over a hold, wherever that is in the list" {
+  sky = holding("sky", :color(0, 0x000080), lines(0, 127))
+  bar = layering("bar", :cover(:color(0, 0xff0000)), lines(40, 55))
+  scene = woven([sky, bar])
+  expect misfits(scene).is_empty()
+  expect [39, 40, 55, 56].map(y => registers_at(scene, 0, y).colors[0])
+    == [0x000080, 0xff0000, 0xff0000, 0x000080]
+  expect woven([bar, sky]) == scene
+}
+
+test "shifts add to the holds and to the base" {
+  wanted = [
+    holding("hold", :scroll_x(0, 510), lines(100, 239)),
+    layering("right", :shift_x(0, 20), lines(160, 239)),
+    layering("left", :shift_x(0, -7)),
+  ]
+
+  scene = woven(wanted, Registers { scroll_x: [3, 0] })
+  expect [0, 100, 160].map(y => registers_at(scene, 0, y).scroll_x[0]) == [508, 503, 11]
+}
+
+test "a cover hides the shifts before it, and not those after it" {
+  changes = [Change.shift_x(0, 10), :cover(:scroll_x(0, 100)), :shift_x(0, 1)]
+  apart = changes.map(change => layering("step", change))
+  expect registers_at(woven(apart), 0, 0).scroll_x[0] == 101
+
+  together = Effect { name: "all", layers: apart.flat_map(effect => effect.layers) }
+  expect woven([together]) == woven(apart)
+}
+
+test "huge shifts wrap" {
+  huge = layering("huge", :shift_x(0, 9_223_372_036_854_775_807))
+  expect registers_at(woven([huge, huge]), 0, 0).scroll_x[0] == 510
+}
+
+test "tints apply in list order, and each is rounded" {
+  var base = Registers {}
+  base.colors[0] = 0x204060
+  (light, dark) = (layering("light", :tint(0, 0xffffff, 128)), layering("dark", :tint(0, 0, 64)))
+  expect registers_at(woven([light], base), 0, 0).colors[0] == 0x90a0b0
+  expect registers_at(woven([light, dark], base), 0, 0).colors[0] == 0x6c7884
+  expect registers_at(woven([dark, light], base), 0, 0).colors[0] == 0x8c98a4
+}
+
+fn patch() -> Effect {
+  holding("patch", :color(0, 9), Area { ..lines(10, 19), left: 3, right: 101 })
+}
+
+test "an edge that a cover hides needs no slot" {
+  lid = layering("lid", :cover(:color(0, 7)), lines(10, 19))
+  expect misfits(woven([patch()])) == [("patch", 10, :between_slots)]
+
+  scene = woven([patch(), lid])
+  expect misfits(scene).is_empty() and moves(scene) == 21
+  expect scene == woven([lid])
+
+  // With a misfit in the list, the patch is tried alone first.
+  stray = layering("stray", :cover(:view(1)), Area { left: 3 })
+  expect misfits(woven([patch(), lid, stray])) == [("stray", 0, :between_slots)]
+}
+
+test "a layer that changes nothing needs no slot" {
+  change = each(Change.cover(:view(0)), :shift_y(0, -1024), :tint(0, 0xffffff, 0), :tint(0, 1, 127))
+  expect woven([layering("idle", change, Area { left: 3, right: 101 })]) == woven([])
+}
+
+test "holds clash even beneath a cover" {
+  scene = woven([
+    layering("lid", :cover(:color(0, 3))),
+    holding("a", :color(0, 1), lines(0, 20)),
+    holding("b", :color(0, 2), lines(20, 30)),
+  ])
+
+  expect misfits(scene) == [("b", 20, :clash("a"))]
+  expect picture(scene).all(rgb => rgb == 3)
+}
+
+test "a misfit's layers go with it, and the other layers apply to what's left" {
+  var misfit = patch()
+  misfit.layer(:shift_x(0, 100))
+  (first, last) = (layering("first", :shift_x(0, 1)), layering("last", :shift_x(0, 10)))
+  scene = woven([first, misfit, last])
+  expect misfits(scene) == [("patch", 10, :between_slots)]
+  expect registers_at(scene, 0, 0).scroll_x[0] == 11
+  expect scene.list == woven([first, last]).list
+}
+
+test "with a sheet, a shift brings another ink under the beam" {
+  sheet = Sheet.painted_by((x, _) => if x == 400 { 1 } else { 0 })
+  wanted = [holding("red", :color(1, 0xff0000)), layering("pan", :shift_x(0, 300), lines(7, 7))]
+  var beam = beamfx.Beam()
+  frame = beam.run(beamfx.weave(wanted, Registers {}, sheet), sheet)
+  expect frame[7 * 320 + 100] == 0xff0000 and frame.count(rgb => rgb != 0) == 1
+}
