@@ -1,6 +1,7 @@
 // Made-up inputs that several modules' tests use.
 
 import random { Rng }
+import ./change { Change }
 import ./effect { Area, Effect }
 import ./video { Registers, Setting, Sheet }
 
@@ -131,4 +132,49 @@ fn small_effect(edit rng: Rng, name: Str) -> Effect {
   }
 
   effect
+}
+
+// Turns some of the effects' holds into layers, and adds a few more. Some effects get a lid before
+// or after them, which covers the whole of their lines, so it may hide their edges.
+pub fn layered(edit rng: Rng, effects: [Effect]) -> List<Effect> {
+  var made = List<Effect>()
+  for effect in effects {
+    var changed = Effect { name: effect.name }, lid = Effect { name: "lid of {effect.name}" }
+    share = [0.0, 0.0, 0.5, 1.0][rng.below(4)]
+    for hold in effect.holds {
+      if rng.chance(share) {
+        changed.layer(any_change(edit rng, hold.setting), hold.area)
+      } else {
+        changed.hold(hold.setting, hold.area)
+      }
+    }
+
+    if effect.holds.first() is some(hold) and rng.chance(0.3) {
+      changed.layer(any_change(edit rng, hold.setting), any_area(edit rng))
+    }
+
+    if rng.chance(0.3) {
+      for hold in effect.holds {
+        lid.layer(:cover(hold.setting), Area { top: hold.area.top, bottom: hold.area.bottom })
+      }
+    }
+
+    made.push(changed)
+    if not lid.layers.is_empty() { made.insert(made.size - Int(rng.chance(0.3)), lid) }
+  }
+
+  made
+}
+
+// Makes a change to a setting's register, which sometimes changes nothing.
+fn any_change(edit rng: Rng, setting: Setting) -> Change {
+  if rng.chance(0.4) { return :cover(setting) }
+  distance =
+    [0, -512, 256, Int.max_value(), Int.min_value() + 1, rng.between(-999, 999)][rng.below(6)]
+  match setting {
+    :color(ink, _) => :tint(ink, u32(rng.below(1 << 24)), u8(rng.between(-50, 300).clamp(0, 255)))
+    :scroll_x(view, _) => :shift_x(view, distance)
+    :scroll_y(view, _) => :shift_y(view, distance)
+    :view(view) => :cover(:view(1 - view))
+  }
 }

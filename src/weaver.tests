@@ -30,6 +30,11 @@ fn crowded_scene(seed: u32, is_sheet_known: Bool) -> Scene {
   }
 }
 
+fn Scene.layered(self, seed: u32) -> Scene {
+  var rng = random.new(seed)
+  Scene { ..self, effects: samples.layered(edit rng, @effects) }
+}
+
 // Weaves a scene, checks all that's promised of the result, and returns its misfits.
 fn check_scene(scene: Scene) -> List<Misfit> {
   Scene { effects, base, sheet } = scene
@@ -76,6 +81,10 @@ test "a list for one sheet does what's asked, and leaves out only what it must" 
 
 test "so does a list for any sheet" (seed: u32) { _ = check_scene(small_scene(seed, false)) }
 
+test "so does a list for a layered scene" (seed: u32, is_sheet_known: Bool) {
+  _ = check_scene(small_scene(seed, is_sheet_known).layered(seed))
+}
+
 test "the made-up scenes reach every outcome" {
   set_time_limit(120s)
   outcomes = List.filled_by(20, seed => check_scene(small_scene(u32(seed), true)))
@@ -90,10 +99,22 @@ test "a crowded scene agrees with the plain builder" {
   _ = check_scene(crowded_scene(each(1, 2, 3, 4), each(true, false)))
 }
 
+test "a crowded scene with layers agrees with the plain builder" {
+  set_time_limit(120s)
+  seed: u32 = each(1, 2, 3)
+  _ = check_scene(crowded_scene(seed, each(true, false)).layered(seed))
+}
+
 // The plain builder is too slow for many crowded scenes. But it has checked plans that are made in
 // one go, so here those judge the batches, and the parts that one plan takes over from another.
 test "batches decide as plans that are made afresh do" (seed: u32, is_sheet_known: Bool) {
-  Scene { effects, base, sheet } = crowded_scene(seed, is_sheet_known)
+  scene = crowded_scene(seed, is_sheet_known)
+  check_batches(scene)
+  check_batches(scene.layered(seed))
+}
+
+fn check_batches(scene: Scene) {
+  Scene { effects, base, sheet } = scene
   Woven { list, misfits } = weave_what_fits(effects, base, sheet)
   expect misfits.is_empty() == (Plan.blank().extended(effects, base, sheet) succeeds)
 
@@ -122,7 +143,13 @@ test "an effect that's added at the end pushes no earlier one out" (
   seed: u32,
   is_sheet_known: Bool,
 ) {
-  Scene { effects, base, sheet } = scene_in_pieces(seed, is_sheet_known)
+  scene = scene_in_pieces(seed, is_sheet_known)
+  check_priority(scene)
+  check_priority(scene.layered(seed))
+}
+
+fn check_priority(scene: Scene) {
+  Scene { effects, base, sheet } = scene
   var were_out = List<Size>()
   for last in 0..effects.size {
     are_out = weave_what_fits(effects[..last + 1], base, sheet).misfits.map(misfit => misfit.index)
@@ -133,7 +160,24 @@ test "an effect that's added at the end pushes no earlier one out" (
 
 test "a scene in pieces agrees with the plain builder" {
   set_time_limit(120s)
-  _ = check_scene(scene_in_pieces(each(1, 2, 3), each(true, false)))
+  seed: u32 = each(1, 2, 3)
+  scene = scene_in_pieces(seed, each(true, false))
+  _ = check_scene(each(scene, scene.layered(seed)))
+}
+
+test "the layered scenes have misfits of every kind, and effects that a lid saves" {
+  var reasons = List<Reason>(), saved = 0
+  for seed in 0..40 {
+    Scene { effects, base, sheet } = small_scene(u32(seed), false).layered(u32(seed))
+    misfits = weave_what_fits(effects, base, sheet).misfits
+    reasons.append(misfits.map(misfit => misfit.reason))
+    open = effects.filter(effect => not effect.name.starts_with("lid"))
+    if weave_what_fits(open, base, sheet).misfits.size > misfits.size { saved += 1 }
+  }
+
+  expect reasons.has(:bus_full) and reasons.has(:between_slots)
+  expect reasons.any(reason => reason is :clash(_))
+  expect saved > 0
 }
 
 fn obstacle_to(effects: [Effect], suspect: Missed? = none) -> Obstacle {
