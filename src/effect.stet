@@ -2,7 +2,7 @@
 // that change those values.
 
 import ./bus { Pixel }
-import ./change { Change }
+import ./change { Change, Strength }
 import ./video { Register, Setting }
 
 // The pixels in the columns `left..right` of the lines `top..bottom`. A side that's left out is the
@@ -53,6 +53,40 @@ pub fn Effect.layer(edit self, change: Change, area: Area = Area {}) {
   claim @holds == old @holds
 
   @layers.push(Layer { change, area })
+}
+
+// Returns the effect with its holds turned into covers.
+pub fn Effect.as_covers(self) -> Effect { @with_holds_as_layers(setting => Change.cover(setting)) }
+
+// Returns the effect with its scroll holds turned into shifts by their values.
+pub fn Effect.as_shifts(self) -> Effect {
+  @with_holds_as_layers(setting => match setting {
+    :scroll_x(view, offset) => Change.shift_x(view, offset)
+    :scroll_y(view, offset) => Change.shift_y(view, offset)
+    :color(_, _) | :view(_) => none
+  })
+}
+
+// Returns the effect with its color holds turned into tints toward their colors.
+pub fn Effect.as_tints(self, strength: Strength) -> Effect {
+  @with_holds_as_layers(setting => {
+    if setting is :color(ink, rgb) { Change.tint(ink, rgb, strength) } else { none }
+  })
+}
+
+// The holds were beneath the effect's own layers, so the new layers go there too.
+fn Effect.with_holds_as_layers(self, change_for: fn(Setting) -> Change?) -> Effect {
+  var effect = Effect { name: @name }
+  for hold in @holds {
+    if change_for(hold.setting) is some(change) {
+      effect.layer(change, hold.area)
+    } else {
+      effect.holds.push(hold)
+    }
+  }
+
+  effect.layers.extend(@layers)
+  effect
 }
 
 pub spec fn Hold.asks(self, setting: Setting, pixel: Pixel) -> Bool {

@@ -1,6 +1,7 @@
 // Scenes with layers, as a game would write them. They're woven for any artwork unless they say so.
 
 import beamfx { Area, Change, Effect, Reason, Registers, Setting, Sheet, Woven }
+import beamfx/effects { Wave }
 
 fn holding(name: Str, setting: Setting, area: Area = Area {}) -> Effect {
   var effect = Effect { name }
@@ -135,4 +136,16 @@ test "with a sheet, a shift brings another ink under the beam" {
   var beam = beamfx.Beam()
   frame = beam.run(beamfx.weave(wanted, Registers {}, sheet), sheet)
   expect frame[7 * 320 + 100] == 0xff0000 and frame.count(rgb => rgb != 0) == 1
+}
+
+test "a ripple that's turned into shifts sways a split screen" {
+  split = effects.split_screen("split", 1, Area { left: 160 }, 0, 256)
+  wave = Wave { amplitude: 4.0, length: 12.0 }
+  ripple = effects.ripple("ripple", 1, Area { left: 160, top: 160 }, wave)
+  expect misfits(woven([split, ripple])) == [("ripple", 160, :clash("split"))]
+
+  scene = woven([split, ripple.as_shifts()])
+  expect misfits(scene).is_empty()
+  x = each(160, 319)
+  expect [159, 171, 177].map(y => registers_at(scene, x, y).scroll_x[1]) == [352, 356, 348]
 }
