@@ -1,9 +1,10 @@
-// Ready-made effects. Each is an ordinary list of holds, so a game can add to one or write its own.
+// Ready-made effects. Each is made of ordinary holds or layers, so a game can add to one or write
+// its own.
 
 pub module
 
 import math { pi, tau }
-import ./beamfx { Area, Effect, Ink, Rgb, Setting, View, wrap_offset }
+import ./beamfx { Area, Effect, Ink, Rgb, Setting, Strength, View, wrap_offset }
 
 // Shows a view in an area, with the sheet's pixel (x, y) at the area's top left corner.
 pub fn split_screen(name: Str, view: View, area: Area, x: Int, y: Int) -> Effect {
@@ -54,6 +55,24 @@ pub fn color_bars(name: Str, ink: Ink, bars: [Bar]) -> Effect {
     effect.hold(:color(ink, mix(0, bar.color, (pi * across).sin())), Area { top: y, bottom: y + 1 })
   }
 
+  effect
+}
+
+// Adds x and y to the scrolling of both views.
+pub fn shake(name: Str, area: Area, x: Int, y: Int) -> Effect {
+  var effect = Effect { name }
+  for view in [View(0), 1] {
+    effect.layer(:shift_x(view, x), area)
+    effect.layer(:shift_y(view, y), area)
+  }
+
+  effect
+}
+
+// Tints some inks toward one color. An ink that's listed twice is tinted once.
+pub fn fade(name: Str, inks: [Ink], area: Area, color: Rgb, strength: Strength) -> Effect {
+  var effect = Effect { name }
+  for ink in Set.of(inks) { effect.layer(:tint(ink, color, strength), area) }
   effect
 }
 

@@ -66,6 +66,23 @@ test "the later of two bars is in front" {
   expect column(frame, 0, 0, 7) == [0, 0x640000, 0xc80000, 0x000064, 0x0000c8, 0x000064, 0]
 }
 
+test "a shake moves both views, and only in its area" {
+  var sheet = Sheet()
+  sheet.set(50, 20, 1)
+  sheet.set(50, 120, 2)
+  sheet.set(10, 420, 3)
+  split = split_screen("split", 1, Area { left: 160 }, 0, 300)
+  frame = frame_of([shake("quake", Area { top: 100 }, 3, -2), split], sheet)
+  expect frame.find(1) == 20 * 320 + 50
+  expect frame.find(2) == 122 * 320 + 47 and frame.find(3) == 122 * 320 + 167
+}
+
+test "a fade tints each chosen ink once, and only in its area" {
+  sheet = Sheet.painted_by((_, y) => u8(y % 3))
+  frame = frame_of([fade("mist", [2, 0, 2], Area { top: 3 }, 0xff0000, 100)], sheet)
+  expect column(frame, 0, 0, 6) == [0, 1, 2, 0x640000, 1, 0x640001]
+}
+
 test "each effect fits by itself on whole lines, wherever they are" (
   top: Int,
   bottom: Int,
@@ -80,6 +97,8 @@ test "each effect fits by itself on whole lines, wherever they are" (
     reflection("reflection", 0, area, scroll),
     gradient("gradient", 0, area, color, 0xffffff),
     color_bars("bars", 0, [Bar { top, bottom, color }]),
+    shake("shake", area, scroll, scroll),
+    fade("fade", [0, 15], area, color, 128),
   ] {
     expect beamfx.weave([effect], Registers {}) succeeds
   }

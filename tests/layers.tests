@@ -149,3 +149,26 @@ test "a ripple that's turned into shifts sways a split screen" {
   x = each(160, 319)
   expect [159, 171, 177].map(y => registers_at(scene, x, y).scroll_x[1]) == [352, 356, 348]
 }
+
+fn flash_at_dusk(last_ink: Int, strength: beamfx.Strength) -> Woven {
+  inks = List.filled_by(last_ink + 1, ink => beamfx.Ink(ink))
+  flash = effects.fade("flash", inks, lines(50, 59), 0xffffff, strength)
+  woven([flash, layering("dusk", :tint(0, 0x0000ff, 51))])
+}
+
+test "a fade that fills the bus is left out, and the next tint applies to the base" {
+  scene = flash_at_dusk(13, 255)
+  expect misfits(scene) == [("flash", 50, :bus_full)]
+  expect picture(scene).all(rgb => rgb == 0x000033)
+}
+
+test "a fade at no strength needs no writes" {
+  scene = flash_at_dusk(13, 0)
+  expect misfits(scene).is_empty() and moves(scene) == 19
+}
+
+test "a fade of thirteen inks fits" {
+  scene = flash_at_dusk(12, 255)
+  expect misfits(scene).is_empty() and moves(scene) == 45
+  expect registers_at(scene, 0, 50).colors[0] == 0xccccff
+}
