@@ -35,6 +35,15 @@ fn palettes_upward() -> List<Effect> {
   })
 }
 
+// None of these fits, and each lies over the edge of all those before it.
+fn stacked_panes(count: Size, color_count: Int) -> List<Effect> {
+  List.filled_by(count, i => {
+    var pane = Effect { name: "pane" }
+    pane.layer(:cover(:color(0, u32(1 + i % color_count))), Area { left: 3 })
+    pane
+  })
+}
+
 fn time_once(title: Str, effects: [Effect]) {
   start = Clock.monotonic()
   woven = beamfx.weave_what_fits(effects, Registers {})
@@ -46,11 +55,13 @@ fn time_once(title: Str, effects: [Effect]) {
 fn main() {
   sheet = scene.artwork()
   base = scene.base()
-  lake = timing.inputs(List.filled_by(8, i => scene.effects_at(15 * i)))
+  lake = timing.inputs(List.filled_by(8, i => scene.holds_at(15 * i)))
+  layered = timing.inputs(List.filled_by(8, i => scene.effects_at(15 * i)))
   fog = Effect { name: "fog", holds: [Hold { setting: :color(0, 1), area: Area {} }] }
-  foggy = timing.inputs([scene.effects_at(0) + [fog]])
+  foggy = timing.inputs([scene.holds_at(0) + [fog]])
   full = timing.inputs([full_bus()])
-  lake_list = timing.inputs([beamfx.weave(scene.effects_at(0), base, sheet)])
+  covered = timing.inputs([full_bus().map(effect => effect.as_covers())])
+  lake_list = timing.inputs([beamfx.weave(scene.holds_at(0), base, sheet)])
   full_list = timing.inputs([beamfx.weave(full_bus(), Registers {})])
 
   var beam = Beam()
@@ -63,6 +74,12 @@ fn main() {
       effects => beamfx.weave_what_fits(effects, base, sheet),
     )
     bench.time("weave a full bus", full, effects => beamfx.weave(effects, Registers {}))
+    bench.time("weave the lake with layers", layered, effects => beamfx.weave(effects, base, sheet))
+    bench.time(
+      "weave a full bus of covers",
+      covered,
+      effects => beamfx.weave(effects, Registers {}),
+    )
     bench.time("run the lake", lake_list, list => beam.run(list, sheet)[list.size])
     bench.time("run a full bus", full_list, list => beam.run(list, sheet)[list.size])
   })
@@ -74,4 +91,6 @@ fn main() {
   time_once("a full bus in crumbs, and a misfit", crumbs + [fog])
   time_once("a full bus in crumbs, and as many again", crumbs + crumbs.map(recolored))
   time_once("too many colors on each line, from the bottom up", palettes_upward())
+  time_once("a stack of covers that are all alike", stacked_panes(200, 1))
+  time_once("a stack of covers that all differ", stacked_panes(200, 200))
 }

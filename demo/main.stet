@@ -17,7 +17,7 @@ Options is cli.Cli { picture as "PICTURE", frame as "--frame N" }
 fn main() -> u8 {
   options = cli.read<Options>("demo") catch e { return cli.report(e) }
 
-  // The last effect wants the sky's color register too, to show how a misfit is reported.
+  // The last effect holds the sky's color register too, to show how a misfit is reported.
   var wanted = scene.effects_at(options.frame)
   wanted.push(effects.gradient("fog", 0, Area { top: 96, bottom: 128 }, 0x808090, 0xffffff))
 

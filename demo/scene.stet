@@ -83,8 +83,13 @@ fn is_star(x: Int, y: Int) -> Bool {
 }
 
 // The effects for one frame. The picture repeats after two seconds, at 60 frames a second.
-pub fn effects_at(frame: Int) -> List<Effect> {
-  time = F64(frame.floor_mod(120)) / 120.0
+pub fn effects_at(frame: Int) -> List<Effect> { holds_at(frame) + layers_at(frame) }
+
+fn time_of(frame: Int) -> F64 { F64(frame.floor_mod(120)) / 120.0 }
+
+// No two of these ask for one register in the same place.
+pub fn holds_at(frame: Int) -> List<Effect> {
+  time = time_of(frame)
   land = Area { bottom: shore }
   lake = Area { top: shore, bottom: title_top }
   [
@@ -107,6 +112,22 @@ pub fn effects_at(frame: Int) -> List<Effect> {
     effects.gradient("far hills on water", far_hills, lake, 0x482c60, 0x18204c),
     effects.gradient("near hills on water", near_hills, lake, 0x141438, 0x081028),
     effects.color_bars("bars", sky, bars_at(time)),
+  ]
+}
+
+// These lie over the holds, and over each other.
+fn layers_at(frame: Int) -> List<Effect> {
+  jolt = (3.0 * (4.0 * tau * time_of(frame)).sin()).round().to_int_clamped(-3, 3)
+  [
+    effects.gradient("cloud", sky, Area { top: 64, bottom: 72 }, 0x884878, 0xffb090).as_covers(),
+    effects.fade(
+      "mist",
+      [sky, sun, far_hills, near_hills],
+      Area { top: 120, bottom: 136 },
+      0xe0d0e8,
+      64,
+    ),
+    effects.shake("tremor", Area { top: shore }, jolt, 0),
   ]
 }
 

@@ -7,7 +7,7 @@ trap 'rm -rf "$folder"' EXIT
 stet build demo/main.stet -o "$folder/demo"
 cd "$folder"
 ./demo first.bmp > report
-grep -q '^13 effects in ' report
+grep -q '^16 effects in ' report
 grep -qx 'fog doesn.t fit on line 96: sky asks for another value in the same register' report
 test "$(wc -c < first.bmp)" -eq $((54 + 320 * 240 * 4))
 
