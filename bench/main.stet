@@ -36,10 +36,10 @@ fn palettes_upward() -> List<Effect> {
 }
 
 // None of these fits, and each lies over the edge of all those before it.
-fn stacked_panes(count: Size, color_count: Int) -> List<Effect> {
+fn stacked_panes(count: Size) -> List<Effect> {
   List.filled_by(count, i => {
     var pane = Effect { name: "pane" }
-    pane.layer(:cover(:color(0, u32(1 + i % color_count))), Area { left: 3 })
+    pane.layer(:cover(:color(0, u32(1 + i))), Area { left: 3 })
     pane
   })
 }
@@ -91,6 +91,5 @@ fn main() {
   time_once("a full bus in crumbs, and a misfit", crumbs + [fog])
   time_once("a full bus in crumbs, and as many again", crumbs + crumbs.map(recolored))
   time_once("too many colors on each line, from the bottom up", palettes_upward())
-  time_once("a stack of covers that are all alike", stacked_panes(200, 1))
-  time_once("a stack of covers that all differ", stacked_panes(200, 200))
+  time_once("a stack of covers with the same bad edge", stacked_panes(200))
 }

@@ -2,8 +2,9 @@
 
 part of weaver
 
-// Why some effects don't fit. `missed` also has the tracks of their holds.
-type Obstacle = clash(Register, bus.Pixel) | missed(Missed, List<Frozen<Track>>)
+// Why some effects don't fit. `missed` also has their plan, with no bookings, so that a try with
+// further effects can carry on from there.
+type Obstacle = clash(Register, bus.Pixel) | missed(Missed, Plan)
 
 spec fn Obstacle.is_on_screen(self) -> Bool {
   if self is :missed(missed, _) { missed.deadline >= bus.turns_seen_by(0) } else { true }
@@ -13,7 +14,8 @@ spec fn Obstacle.is_on_screen(self) -> Bool {
 spec fn Obstacle.stops(self, effects: [Effect], base: Registers, sheet: read Sheet?) -> Bool {
   match self {
     :clash(_, _) => have_clash(effects)
-    :missed(missed, tracks) => are_tracks_of(tracks, effects)
+    :missed(missed, plan) => plan.effects == effects
+      and plan.is_sound(base, sheet)
       and every list: List<Instruction> { not delivers_across(missed, list, effects, base, sheet) }
   }
 }
@@ -53,25 +55,24 @@ spec fn delivers_across(
 // Finds the first of some further effects that might clear the obstacle. Nothing clears a clash,
 // and an overload stays unless something new is asked of the pixels that are drawn during it.
 fn Obstacle.find_help(self, effects: [Effect]) -> Size? {
-  proved require if self is :missed(_, tracks) { tracks.size == video.register_count }
   claim if result is some(found) { found < effects.size }
   claim @is_untouched_by(effects[..result else effects.size])
 
-  :missed(missed, tracks) = self else return none
+  :missed(missed, plan) = self else return none
   (start, end) = (bus.first_to_see(missed.start), bus.first_to_see(missed.deadline + 1))
   effects.find_where(effect => {
-    effect.holds.any(hold => not tracks[hold.setting.register()].includes(hold, start, end))
+    effect.holds.any(hold => not plan.held[hold.setting.register()].includes(hold, start, end))
       or effect.layers.any(layer => layer.reaches(start, end))
   })
 }
 
 spec fn Obstacle.is_untouched_by(self, effects: [Effect]) -> Bool {
-  :missed(missed, tracks) = self else return true
-  tracks.size == video.register_count and every pixel: bus.Pixel {
+  :missed(missed, plan) = self else return true
+  every pixel: bus.Pixel {
     every setting: Setting {
       if missed.start <= bus.turns_seen_by(pixel) <= missed.deadline
           and effect.asks(effects, setting, pixel) {
-        track.covers(tracks[setting.register()].spans, setting, pixel)
+        track.covers(plan.held[setting.register()].spans, setting, pixel)
       }
     }
   }

@@ -122,8 +122,8 @@ pub fn weave_what_fits(effects: [Effect], base: Registers, sheet: read Sheet?) -
   Woven { list, misfits }
 }
 
-// A set of effects that fit. The lists go by register, and a plan that's extended shares the parts
-// that stay the same, so an effect that's refused leaves nothing to undo.
+// A set of effects, with bookings for their writes if they fit. Tracks and jobs go by register, and
+// a plan that's extended shares those that stay the same, so a refusal leaves nothing to undo.
 type Plan {
   held: List<Frozen<Track>>,    // What the holds ask for.
   layers: List<Layer>,          // Those of every register, in order.
@@ -133,7 +133,7 @@ type Plan {
   bookings: List<Booking>,
   effects: ProofOnly<List<Effect>>,  // The effects that it has been extended by.
 }
-  claim track.are_by_register(@tracks)
+  claim track.are_by_register(@held) and track.are_by_register(@tracks)
   claim schedule.is_in_order(@bookings)
 
 // Each part of the plan follows from the one before, including those that were taken over from an
@@ -254,9 +254,10 @@ fn Plan.with_longer_run(
 
     // While the same stretch stays overloaded, it's kept as the obstacle. Moving on to one that the
     // help brought with it could lead through all the effects, and again for the next misfit.
-    suspect: Missed? = if obstacle is :missed(missed, _) { missed } else { none }
-    count += 1 + try help
-    plan = @extended(effects[..count], base, sheet, suspect) catch next {
+    :missed(suspect, unbooked) = take obstacle else return none
+    further = effects[count..][..1 + try help]
+    count += further.size
+    plan = unbooked.extended(further, base, sheet, suspect) catch next {
       obstacle = next
       continue
     }
@@ -284,8 +285,9 @@ fn Plan.extended(
 
   added = track.spans_by_register(effects)
   new_layers = effects.flat_map(effect => effect.layers)
+  has_new_holds = added.map(spans => not spans.is_empty())
   is_touched = List.filled_by(video.register_count, register => {
-    not added[register].is_empty() or any_changes(new_layers, register)
+    has_new_holds[register] or any_changes(new_layers, register)
   })
 
   held = merge_tracks(@held, added)
@@ -293,10 +295,14 @@ fn Plan.extended(
     track.are_asked(held[register].spans, @effects + effects, register)
   }
 
-  // A new hold goes beneath the old layers too, so all of its register's are applied again.
+  // New layers go on top of the old values. A new hold goes beneath, so all its layers apply again.
   layers = @layers + new_layers
   tracks = List.filled_by(video.register_count, register => {
     if not is_touched[register] { return @tracks[register] }
+    if not has_new_holds[register] {
+      return Frozen.of(@tracks[register].under(new_layers, base.get(register)))
+    }
+
     if not any_changes(layers, register) { return held[register] }
     Frozen.of(held[register].under(layers, base.get(register)))
   })
@@ -320,10 +326,21 @@ fn Plan.extended(
       and dependence.are_needed(jobs[register], tracks[register], base.get(register))
   }
 
-  bookings = book_all(jobs, suspect) catch missed {
+  spec marked = dependence
+  unbooked = Plan {
+    held,
+    layers,
+    tracks,
+    dependence,
+    jobs,
+    bookings: [],
+    effects: proof_only(@effects + effects),
+  }
+
+  bookings = book_all(unbooked.jobs, suspect) catch missed {
     prove every list: List<Instruction> {
       if delivers_across(missed, list, @effects + effects, base, sheet) {
-        are_all_done_by(jobs, list, missed)
+        are_all_done_by(unbooked.jobs, list, missed)
       }
     } by {
       any_right_list_does_the_jobs(
@@ -332,16 +349,16 @@ fn Plan.extended(
         @effects + effects,
         base,
         sheet,
-        tracks,
-        dependence,
-        jobs,
+        unbooked.tracks,
+        marked,
+        unbooked.jobs,
       )
     }
 
-    fail :missed(missed, held)
+    fail :missed(missed, unbooked)
   }
 
-  Plan { held, layers, tracks, dependence, jobs, bookings, effects: proof_only(@effects + effects) }
+  Plan { ..unbooked, bookings }
 }
 
 fn any_changes(layers: [Layer], register: Register) -> Bool {

@@ -205,6 +205,15 @@ test "a misfit is tried again only with an effect that asks for something new wh
   expect obstacle_to([pane, tinting(Area {}, 2)]).find_help([help]) is none
 }
 
+fn covering(area: Area) -> Effect { tinting(area).as_covers() }
+
+test "a misfit is tried again only with a layer that reaches where it's stuck" {
+  obstacle = obstacle_to([covering(Area { left: 100, right: 200, top: 30 })])
+  elsewhere = [Area { right: 96 }, Area { left: 104 }, Area { bottom: 30 }, Area { top: 31 }]
+  expect obstacle.find_help(elsewhere.map(covering)) is none
+  expect obstacle.find_help([covering(each(Area { right: 97 }, Area { left: 103 }))]) == 0
+}
+
 test "a stretch that's still overloaded stays the obstacle, though an earlier one is too" {
   (low, high) = (tinting(Area { left: 100, top: 30 }), tinting(Area { left: 100, bottom: 5 }))
   :missed(suspect, _) = obstacle_to([low]) else panic("it doesn't clash")

@@ -130,6 +130,23 @@ test "a misfit's layers go with it, and the other layers apply to what's left" {
   expect scene.list == woven([first, last]).list
 }
 
+test "a hold that comes after a misfit still goes beneath the earlier layers" {
+  scene = woven([layering("pan", :shift_x(0, 1)), patch(), holding("hold", :scroll_x(0, 40))])
+  expect misfits(scene) == [("patch", 10, :between_slots)]
+  expect registers_at(scene, 0, 0).scroll_x[0] == 41
+}
+
+test "a later hold can even out a shift's edge from beneath" {
+  pane = Area { left: 3 }
+  scene = woven([
+    layering("pan", :shift_x(0, 256), pane),
+    holding("back", :scroll_x(0, 256), pane),
+    patch(),
+  ])
+  expect misfits(scene) == [("patch", 10, :between_slots)]
+  expect scene.list == woven([]).list
+}
+
 test "with a sheet, a shift brings another ink under the beam" {
   sheet = Sheet.painted_by((x, _) => if x == 400 { 1 } else { 0 })
   wanted = [holding("red", :color(1, 0xff0000)), layering("pan", :shift_x(0, 300), lines(7, 7))]
