@@ -111,8 +111,12 @@ pub spec fn Layer.is_over(self, pixel: Pixel) -> Bool {
 
 // Whether the layer is over any of the pixels `start..end`.
 internal fn Layer.reaches(self, start: bus.Edge, end: bus.Edge) -> Bool {
+  claim result or every pixel in start..end { not @is_over(pixel) }
+
   area = @area.on_screen() else return false
   for y in max(area.top, start / bus.width)..min(area.bottom, end.ceil_div(bus.width)) {
+    invariant every pixel in start..end { pixel / bus.width >= y or not @is_over(pixel) }
+
     if max(y * bus.width + area.left, start) < min(y * bus.width + area.right, end) { return true }
   }
 
@@ -126,6 +130,20 @@ pub spec fn after_layers(layers: [Layer], beneath: Setting, pixel: Pixel) -> Set
   last = layers.last() else return beneath
   earlier = after_layers(layers[..layers.size - 1], beneath, pixel)
   if last.is_over(pixel) { last.change.applied_to(earlier) } else { earlier }
+}
+
+pub proof fn layers_apply_in_turn(first: [Layer], second: [Layer], beneath: Setting, pixel: Pixel) {
+  claim after_layers(first + second, beneath, pixel)
+    == after_layers(second, after_layers(first, beneath, pixel), pixel)
+}
+
+// A layer changes no other register, and no pixel outside its area.
+pub proof fn layers_stay_in_place(layers: [Layer], beneath: Setting, pixel: Pixel) {
+  require every layer in layers {
+    layer.change.register() != beneath.register() or not layer.is_over(pixel)
+  }
+
+  claim after_layers(layers, beneath, pixel) == beneath
 }
 
 internal fn Effect.asks_for(self, register: Register, pixel: Pixel) -> Bool {

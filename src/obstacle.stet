@@ -33,11 +33,6 @@ spec fn have_clash(effects: [Effect]) -> Bool {
   }
 }
 
-spec fn are_tracks_of(tracks: [Frozen<Track>], effects: [Effect]) -> Bool {
-  tracks.size == video.register_count
-    and every register: Register { track.are_asked(tracks[register].spans, effects, register) }
-}
-
 spec fn delivers_across(
   missed: Missed,
   list: [Instruction],
@@ -69,11 +64,15 @@ fn Obstacle.find_help(self, effects: [Effect]) -> Size? {
 spec fn Obstacle.is_untouched_by(self, effects: [Effect]) -> Bool {
   :missed(missed, plan) = self else return true
   every pixel: bus.Pixel {
-    every setting: Setting {
-      if missed.start <= bus.turns_seen_by(pixel) <= missed.deadline
-          and effect.asks(effects, setting, pixel) {
-        track.covers(plan.held[setting.register()].spans, setting, pixel)
-      }
+    if missed.start <= bus.turns_seen_by(pixel) <= missed.deadline {
+      (every each in effects {
+        every layer in each.layers { not layer.is_over(pixel) }
+      })
+        and every setting: Setting {
+          if effect.asks(effects, setting, pixel) {
+            track.covers(plan.held[setting.register()].spans, setting, pixel)
+          }
+        }
     }
   }
 }

@@ -85,7 +85,7 @@ pub spec fn beneath_layers(effects: [Effect], base: Registers, pixel: Pixel) -> 
   }
 
   last = effects.last() else return base
-  after_holds(last.holds, requested(effects[..effects.size - 1], base, pixel), pixel)
+  after_holds(last.holds, beneath_layers(effects[..effects.size - 1], base, pixel), pixel)
 }
 
 spec fn after_holds(holds: [Hold], start: Registers, pixel: Pixel) -> Registers {

@@ -150,10 +150,15 @@ spec fn Track.can_take(self, span: Span) -> Bool {
   @spans.size == 0 or @spans[@spans.size - 1].start <= span.start
 }
 
+spec fn Track.ends_by(self, end: Int) -> Bool {
+  every span in @spans { span.end <= end }
+}
+
 fn Track.append(edit self, span: Span) fails Clash {
   proved require @can_take(span)
   claim if succeeds { is_union(@spans, old @spans, [span]) and @can_take(span) }
   claim if fails Clash { pixel } { disagree(old @spans + [span], pixel) }
+  claim if (old self).ends_by(span.start) { succeeds and @ends_by(span.end) }
 
   if edit @spans.last() is some(last) and span.start <= last.end {
     if span.setting == last.setting {

@@ -4,7 +4,7 @@ part obstacle, proofs/weaver
 
 import ./bus
 import ./dependence { Dependence }
-import ./effect { Effect, Layer }
+import ./effect { Effect, Layer, after_layers, layers_of }
 import ./instructions { Instruction }
 import ./processor
 import ./promise
@@ -85,7 +85,7 @@ pub fn weave_what_fits(effects: [Effect], base: Registers, sheet: read Sheet?) -
     invariant plan.effects == accepted(effects[..index], misfits)
     invariant plan.is_sound(base, sheet)
     invariant every misfit in misfits { had_to_go(misfit.index, effects, misfits, base, sheet) }
-    invariant if kept.is_empty() { plan.effects.is_empty() } else { plan.dependence is not none }
+    invariant if kept.is_empty() { plan.effects.is_empty() } else { plan.is_booked() }
 
     (longer, count) = plan.with_next_run(effects[index..], batch_size, base, sheet) catch obstacle {
       misfit = obstacle.explain(effects, index, kept)
@@ -139,17 +139,37 @@ type Plan {
 // Each part of the plan follows from the one before, including those that were taken over from an
 // earlier plan.
 spec fn Plan.is_sound(self, base: Registers, sheet: read Sheet?) -> Bool {
-  (every register: Register { track.are_asked(@tracks[register].spans, @effects, register) })
+  (every register: Register { track.are_asked(@held[register].spans, @effects, register) })
+    and @layers == layers_of(@effects)
+    and are_layered(@tracks, @held, @layers, base)
     and if @dependence is some(dependence) {
       dependence.describes(@tracks, base, sheet)
         and @jobs.size == video.register_count
-        and (every register: Register {
+        and every register: Register {
           dependence.are_enough(@jobs[register], @tracks[register], base.get(register))
             and dependence.are_needed(@jobs[register], @tracks[register], base.get(register))
-        })
-        and every register: Register { schedule.carry_out(@bookings, @jobs[register], register) }
+        }
     } else {
       true
+    }
+}
+
+spec fn Plan.is_booked(self) -> Bool {
+  @dependence is not none
+    and @jobs.size == video.register_count
+    and every register: Register { schedule.carry_out(@bookings, @jobs[register], register) }
+}
+
+spec fn are_layered(
+  tracks: [Frozen<Track>],
+  held: [Frozen<Track>],
+  layers: [Layer],
+  base: Registers,
+) -> Bool {
+  tracks.size == video.register_count
+    and held.size == video.register_count
+    and every register: Register {
+      tracks[register].is_layered(held[register], layers, base.get(register))
     }
 }
 
@@ -181,9 +201,7 @@ fn Plan.with_next_run(
     1 <= result.1 <= effects.size and result.0.effects == @effects + effects[..result.1]
   }
 
-  claim if succeeds {
-    result.0.is_sound(base, sheet) and result.0.dependence is not none
-  }
+  claim if succeeds { result.0.is_sound(base, sheet) and result.0.is_booked() }
 
   claim if fails obstacle { obstacle.is_on_screen() }
   claim if fails {
@@ -223,7 +241,7 @@ fn Plan.with_longer_run(
     1 <= count <= effects.size
       and plan.effects == @effects + effects[..count]
       and plan.is_sound(base, sheet)
-      and plan.dependence is not none
+      and plan.is_booked()
   } else {
     every end in 1..=effects.size { not promise.can_fit(@effects + effects[..end], base, sheet) }
   }
@@ -254,10 +272,11 @@ fn Plan.with_longer_run(
 
     // While the same stretch stays overloaded, it's kept as the obstacle. Moving on to one that the
     // help brought with it could lead through all the effects, and again for the next misfit.
-    :missed(suspect, unbooked) = take obstacle else return none
-    further = effects[count..][..1 + try help]
-    count += further.size
-    plan = unbooked.extended(further, base, sheet, suspect) catch next {
+    :missed(suspect, unbooked) = obstacle else return none
+    tried = count
+    count += 1 + try help
+    prove unbooked.effects + effects[tried..count] == @effects + effects[..count]
+    plan = unbooked.extended(effects[tried..count], base, sheet, suspect) catch next {
       obstacle = next
       continue
     }
@@ -275,9 +294,7 @@ fn Plan.extended(
   suspect: Missed? = none,
 ) -> Plan fails Obstacle {
   proved require @is_sound(base, sheet)
-  claim if succeeds {
-    result.effects == @effects + effects and result.dependence is not none
-  }
+  claim if succeeds { result.effects == @effects + effects and result.is_booked() }
 
   claim if succeeds { result.is_sound(base, sheet) }
   claim if fails obstacle { obstacle.stops(@effects + effects, base, sheet) }
@@ -295,16 +312,12 @@ fn Plan.extended(
     track.are_asked(held[register].spans, @effects + effects, register)
   }
 
-  // New layers go on top of the old values. A new hold goes beneath, so all its layers apply again.
-  layers = @layers + new_layers
+  layers = (copy @layers) + new_layers
+  prove layers == layers_of(@effects + effects)
   tracks = List.filled_by(video.register_count, register => {
-    if not is_touched[register] { return @tracks[register] }
-    if not has_new_holds[register] {
-      return Frozen.of(@tracks[register].under(new_layers, base.get(register)))
-    }
-
-    if not any_changes(layers, register) { return held[register] }
-    Frozen.of(held[register].under(layers, base.get(register)))
+    // A new hold goes beneath the old layers, so they all apply again.
+    if has_new_holds[register] { return lay_over(held[register], layers, base.get(register)) }
+    @with_layers_on_top(register, new_layers, base)
   })
 
   prove every register: Register {
@@ -326,7 +339,6 @@ fn Plan.extended(
       and dependence.are_needed(jobs[register], tracks[register], base.get(register))
   }
 
-  spec marked = dependence
   unbooked = Plan {
     held,
     layers,
@@ -337,28 +349,54 @@ fn Plan.extended(
     effects: proof_only(@effects + effects),
   }
 
+  prove unbooked.is_sound(base, sheet)
   bookings = book_all(unbooked.jobs, suspect) catch missed {
     prove every list: List<Instruction> {
       if delivers_across(missed, list, @effects + effects, base, sheet) {
         are_all_done_by(unbooked.jobs, list, missed)
       }
     } by {
-      any_right_list_does_the_jobs(
-        missed,
-        list,
-        @effects + effects,
-        base,
-        sheet,
-        unbooked.tracks,
-        marked,
-        unbooked.jobs,
-      )
+      any_right_list_does_the_jobs(missed, list, unbooked, base, sheet)
     }
 
     fail :missed(missed, unbooked)
   }
 
   Plan { ..unbooked, bookings }
+}
+
+fn Plan.with_layers_on_top(
+  self,
+  register: Register,
+  layers: [Layer],
+  base: Registers,
+) -> Frozen<Track> {
+  proved require are_layered(@tracks, @held, @layers, base)
+  claim result.is_for(register)
+    and result.is_layered(@held[register], @layers + layers, base.get(register))
+  claim any_changes(layers, register) or identical(result, @tracks[register])
+
+  top = lay_over(@tracks[register], layers, base.get(register))
+  proof new_layers_go_on_top(
+    @held[register],
+    @tracks[register],
+    top,
+    @layers,
+    layers,
+    base.get(register),
+  )
+  top
+}
+
+// A register that has no layers shares the track beneath.
+fn lay_over(beneath: Frozen<Track>, layers: [Layer], base: Setting) -> Frozen<Track> {
+  proved require beneath.is_for(base.register())
+  claim result.is_for(base.register()) and result.is_layered(beneath, layers, base)
+  claim any_changes(layers, base.register()) or identical(result, beneath)
+
+  if any_changes(layers, base.register()) { return Frozen.of(beneath.under(layers, base)) }
+  proof other_layers_change_nothing(beneath, layers, base)
+  beneath
 }
 
 fn any_changes(layers: [Layer], register: Register) -> Bool {

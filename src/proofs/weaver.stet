@@ -40,7 +40,50 @@ proof fn none_is_missing(effects: [Effect], misfits: [Misfit]) {
   claim accepted(effects, misfits) == effects
 }
 
-proof fn track_has_request(
+proof fn other_layers_change_nothing(beneath: Track, layers: [Layer], base: Setting) {
+  require beneath.is_for(base.register())
+  require every layer in layers { layer.change.register() != base.register() }
+  claim beneath.is_layered(beneath, layers, base)
+
+  prove every pixel: bus.Pixel {
+    after_layers(layers, beneath.setting_at(base, pixel), pixel) == beneath.setting_at(base, pixel)
+  } by {
+    effect.layers_stay_in_place(layers, beneath.setting_at(base, pixel), pixel)
+  }
+}
+
+proof fn new_layers_go_on_top(
+  bottom: Track,
+  middle: Track,
+  top: Track,
+  first: [Layer],
+  second: [Layer],
+  base: Setting,
+) {
+  require middle.is_layered(bottom, first, base)
+  claim top.is_layered(middle, second, base) == top.is_layered(bottom, first + second, base)
+
+  prove every pixel: bus.Pixel {
+    after_layers(second, middle.setting_at(base, pixel), pixel)
+      == after_layers(first + second, bottom.setting_at(base, pixel), pixel)
+  } by {
+    effect.layers_apply_in_turn(first, second, bottom.setting_at(base, pixel), pixel)
+  }
+}
+
+proof fn plan_has_request(plan: Plan, base: Registers, sheet: read Sheet?) {
+  require plan.is_sound(base, sheet)
+  claim every pixel: bus.Pixel {
+    every register: Register {
+      promise.requested(plan.effects, base, pixel).get(register)
+        == plan.tracks[register].setting_at(base.get(register), pixel)
+    }
+  } by {
+    track_has_holds(plan.held[register], plan.effects, base, pixel, register)
+  }
+}
+
+proof fn track_has_holds(
   asked: Track,
   effects: [Effect],
   base: Registers,
@@ -48,7 +91,7 @@ proof fn track_has_request(
   register: Register,
 ) {
   require track.are_asked(asked.spans, effects, register)
-  claim promise.requested(effects, base, pixel).get(register)
+  claim promise.beneath_layers(effects, base, pixel).get(register)
     == asked.setting_at(base.get(register), pixel)
 }
 
@@ -62,13 +105,14 @@ proof fn pixel_gets_request(
 ) {
   spec wanted = promise.requested(plan.effects, base, pixel)
 
-  require plan.is_sound(base, sheet), plan.dependence is not none
+  require plan.is_sound(base, sheet), plan.is_booked()
   require video.depends_on(pixel, register, wanted, sheet)
 
   claim processor.registers_at(plan.bookings.map(booking => booking.write()), start, pixel)
       .get(register)
     == wanted.get(register)
 
+  plan_has_request(plan, base, sheet)
   prove every each: Register {
     wanted.get(each) == plan.tracks[each].setting_at(base.get(each), pixel)
   }
@@ -86,7 +130,7 @@ proof fn pixel_gets_request(
 }
 
 proof fn sound_plan_delivers(plan: Plan, list: [Instruction], base: Registers, sheet: read Sheet?) {
-  require plan.is_sound(base, sheet), plan.dependence is not none
+  require plan.is_sound(base, sheet), plan.is_booked()
   require processor.writes_of(list) == plan.bookings.map(booking => booking.write())
   claim promise.delivers(list, plan.effects, base, sheet)
   claim promise.all_agree(plan.effects, base)
@@ -107,17 +151,11 @@ proof fn sound_plan_delivers(plan: Plan, list: [Instruction], base: Registers, s
   prove every pixel: bus.Pixel {
     every setting: Setting {
       if effect.asks(plan.effects, setting, pixel) {
-        promise.requested(plan.effects, base, pixel).get(setting.register()) == setting
+        promise.beneath_layers(plan.effects, base, pixel).get(setting.register()) == setting
       }
     }
   } by {
-    track_has_request(
-      plan.tracks[setting.register()],
-      plan.effects,
-      base,
-      pixel,
-      setting.register(),
-    )
+    track_has_holds(plan.held[setting.register()], plan.effects, base, pixel, setting.register())
   }
 }
 
@@ -147,28 +185,17 @@ spec fn follows(
 proof fn any_right_list_does_the_jobs(
   missed: Missed,
   list: [Instruction],
-  effects: [Effect],
+  plan: Plan,
   base: Registers,
   sheet: read Sheet?,
-  tracks: [Frozen<Track>],
-  dependence: Dependence,
-  jobs: [Frozen<List<Job>>],
 ) {
-  require are_tracks_of(tracks, effects), jobs.size == video.register_count
-  require dependence.describes(tracks, base, sheet)
-  require every register: Register {
-    dependence.are_needed(jobs[register], tracks[register], base.get(register))
-  }
+  require plan.is_sound(base, sheet), plan.dependence is not none
+  require delivers_across(missed, list, plan.effects, base, sheet)
+  claim are_all_done_by(plan.jobs, list, missed)
 
-  require delivers_across(missed, list, effects, base, sheet)
-  claim are_all_done_by(jobs, list, missed)
-
-  prove every pixel: bus.Pixel {
-    every register: Register {
-      promise.requested(effects, base, pixel).get(register)
-        == tracks[register].setting_at(base.get(register), pixel)
-    }
-  }
+  Plan { effects, tracks, jobs, .. } = plan
+  dependence = plan.dependence else return
+  plan_has_request(plan, base, sheet)
 
   prove every pixel: bus.Pixel {
     every register: Register {
@@ -296,28 +323,44 @@ proof fn obstacle_stays(
         promise.requested(all, base, pixel) == promise.requested(effects, base, pixel)
       }
     } by {
-      same_asks_same_request(all, effects, base, pixel)
+      untouched_pixel_stays(effects, more[..count], base, pixel)
     }
   }
 }
 
-proof fn same_asks_same_request(
-  these: [Effect],
-  those: [Effect],
+proof fn untouched_pixel_stays(
+  effects: [Effect],
+  more: [Effect],
   base: Registers,
   pixel: bus.Pixel,
 ) {
-  spec first = promise.requested(these, base, pixel)
-  spec second = promise.requested(those, base, pixel)
+  spec all = effects + more
+  spec first = promise.requested(all, base, pixel)
+  spec second = promise.requested(effects, base, pixel)
 
-  require promise.all_agree(these, base)
+  require promise.all_agree(all, base)
   require every setting: Setting {
-    effect.asks(these, setting, pixel) == effect.asks(those, setting, pixel)
+    effect.asks(all, setting, pixel) == effect.asks(effects, setting, pixel)
+  }
+
+  require every each in more {
+    every layer in each.layers { not layer.is_over(pixel) }
   }
 
   claim first == second
 
-  prove every register: Register { first.get(register) == second.get(register) }
+  prove every register: Register {
+    promise.beneath_layers(all, base, pixel).get(register)
+      == promise.beneath_layers(effects, base, pixel).get(register)
+  }
+
+  prove layers_of(all) == layers_of(effects) + layers_of(more)
+  prove every layer in layers_of(more) { not layer.is_over(pixel) }
+  prove every register: Register { first.get(register) == second.get(register) } by {
+    beneath = promise.beneath_layers(effects, base, pixel).get(register)
+    effect.layers_apply_in_turn(layers_of(effects), layers_of(more), beneath, pixel)
+    effect.layers_stay_in_place(layers_of(more), second.get(register), pixel)
+  }
 }
 
 // With no effects, a list can just set every register in the blank lines.
