@@ -32,18 +32,18 @@ fn main() {
 }
 ```
 
-The demo draws a sunset over a lake with thirteen effects, and reports one more that doesn't fit:
+The demo draws a sunset over a lake with sixteen effects, and reports one more that doesn't fit:
 
     stet build demo/main.stet -o lake && ./lake lake.bmp --frame 30
 
 | Call | What it does |
 |-|-|
-| `weave(effects, base, sheet)` | Returns the list, or fails with each misfit's name, screen line and reason. Where no effect holds a register, it has its value in `base`. |
+| `weave(effects, base, sheet)` | Returns the list, or fails with each misfit's name, screen line and reason. Where no effect holds a register, it starts from its value in `base`. |
 | `weave_what_fits(effects, base, sheet)` | Returns the misfits, and a list for the other effects. Earlier effects have priority. |
 | `Beam.run(list, sheet)` | Draws a frame, and returns its 0xRRGGBB pixels row by row. |
 | `timeline(list)` | Lists each write with its line and bus slot. |
 | `encode(list)`, `decode(bytes)` | Save and load a list, at four bytes an instruction. There's no length or checksum, so a file that's cut between two words loads as a shorter list. |
-| `effects.…` | `ripple`, `reflection`, `gradient`, `color_bars`, `split_screen`, and `line_by_line` for your own. |
+| `effects.…` | `ripple`, `reflection`, `gradient`, `color_bars`, `split_screen`, `shake`, `fade`, and `line_by_line` for your own. |
 
 **A list that's woven with a sheet is right only for that sheet,** since it may change a color
 wherever that ink isn't shown. Leave the sheet out for a list that's right for any artwork. Then at
@@ -53,6 +53,47 @@ the only place where the view or its scrolling can change, so a split screen's s
 
 **Put effects that need each other side by side in the list,** as with the two halves of a split
 screen. If a misfit comes between them, they may be left out too.
+
+## Layers
+Two holds clash if they give a register different values in one place. To put effects on top of each
+other, give them layers, which never clash. A layer makes one change across an area:
+
+| Change | What it does |
+|-|-|
+| `:cover(setting)` | Gives any register a value, whatever lies beneath. |
+| `:shift_x(view, n)`, `:shift_y(view, n)` | Adds any whole number to a scroll register. The sum wraps at 512. |
+| `:tint(ink, color, strength)` | Mixes an ink's color toward another, at a strength from 0 to 255. Red, green and blue each become (beneath × (255 − strength) + color × strength) / 255, rounded to the nearest. |
+
+```stet
+import games/beamfx { Area, Beam, Effect, Registers, Sheet }
+import games/beamfx/effects { Bar }
+
+fn main() {
+  var dusk = Effect { name: "dusk" }
+  dusk.layer(:tint(0, 0x0000ff, 51), Area { bottom: 128 })
+
+  wanted = [
+    effects.gradient("sky", 0, Area { bottom: 128 }, 0x000080, 0xff8040),
+    effects.color_bars("bar", 0, [Bar { top: 40, bottom: 55, color: 0xff0000 }]).as_covers(),
+    dusk,  // This tints the sky and the bar.
+    effects.fade("fog", [0, 1, 2], Area { top: 100 }, 0xffffff, 96),
+    effects.shake("quake", Area {}, 2, -1),
+  ]
+
+  var beam = Beam()
+  frame = beam.run(beamfx.weave(wanted, Registers {}), Sheet())
+  Console.print(frame[47 * beamfx.width].hex(6))  // cc0033
+}
+```
+
+**Holds come first, wherever they are in the list,** or else the base. The layers then apply in list
+order, and within an effect in the order given. Only the final values need writes, so an edge that a
+cover hides needs no slot. Holds still clash beneath a cover. An effect that doesn't fit is left out
+with all its layers, and the others apply to what's left.
+
+Any effect can be turned into layers. `as_covers()` returns it with its holds as covers, `as_shifts()`
+with its scroll holds as shifts by their values, and `as_tints(strength)` with its color holds as
+tints. The new layers keep the holds' order, and come before any that it had.
 
 ## The console
 - **Picture.** The screen is 320 by 240 pixels. It shows a sheet of 512 by 512 inks, which repeats in
@@ -70,11 +111,14 @@ screen. If a misfit comes between them, they may be left out too.
   the line plus 22 in 16 bits, and the slot.
 
 ## What's proved
-These hold for every input. The claims are in beamfx.stet and proved.stet, and src/promise.stet
-defines the builder's promise.
+These hold for every input, with layers or without. The claims are in beamfx.stet, proved.stet and
+src/change.stet, and src/promise.stet defines the builder's promise.
 - **A woven list gives each register its requested value at every pixel that depends on it,** whatever
   the last frame left there. `Beam.run` then returns the requested color at every pixel, on the sheet
   that the list was woven for, or on any sheet if it was woven for none.
+- The requested value is what the kept effects' holds and layers add up to, in the order given under
+  "Layers", so an effect that's left out changes no pixel. Covers, shifts and tints give exactly the
+  values in that table.
 - Each effect is either shown whole, or left out whole and reported with its index, its name and a
   line of the screen. Which line, and the reason, are only tested.
 - If no holds clash and any list at all could show all the effects, none is left out. Likewise, if the
@@ -103,8 +147,8 @@ through a list, and which ink a pixel shows. That those match "The console" abov
   earlier ones too.
 - That a list has no needless move. Waits are kept few, but not always the fewest.
 - The layout of the words, and the offset that `decode` reports for a bad one.
-- The ready-made effects. The proofs cover whatever holds they make, but not that those are the right
-  ones, or that making them can't panic.
+- The ready-made effects, and `as_covers`, `as_shifts` and `as_tints`. The proofs cover whatever holds
+  and layers they make, but not that those are the right ones, or that making them can't panic.
 
 A `Wave` that's out of range is refused at run time, by a panic.
 
@@ -113,8 +157,11 @@ Measured with bench/main.stet, on one x86-64 core:
 
 | | Weave | Run |
 |-|-|-|
-| The demo's scene, 670 writes | 0.1 ms | 0.03 ms |
-| A write in every free slot of the picture, 12,480 of them | 1 ms | 0.2 ms |
+| The demo's scene without its layers, about 670 writes | 0.05 ms | 0.01 ms |
+| The same with its covers, shifts and tints | 0.07 ms | 0.01 ms |
+| A write in every free slot of the picture, 12,480 of them | 0.4 ms | 0.1 ms |
+| The same, with a cover for each write | 1.3 ms | 0.1 ms |
 
 Each misfit usually adds the cost of a few more weaves. If it's the first of a chain of effects that
-each hide the last one's edge, it can add one for each link.
+each hide the last one's edge, it can add one for each link. It also adds up to one for each later
+effect that has a layer where it's stuck, so a stack of 200 covers with the same bad edge takes 0.2 s.
