@@ -160,7 +160,7 @@ Measured with bench/main.stet, on one x86-64 core:
 | The demo's scene without its layers, about 670 writes | 0.05 ms | 0.01 ms |
 | The same with its covers, shifts and tints | 0.07 ms | 0.01 ms |
 | A write in every free slot of the picture, 12,480 of them | 0.4 ms | 0.1 ms |
-| The same, with a cover for each write | 1.3 ms | 0.1 ms |
+| The same, with a cover for each write | 1.4 ms | 0.1 ms |
 
 Each misfit usually adds the cost of a few more weaves. If it's the first of a chain of effects that
 each hide the last one's edge, it can add one for each link. It also adds up to one for each later

@@ -35,13 +35,10 @@ internal fn Track.under(self, layers: [Layer], base: Setting) -> Track {
   var layered = Track(), walk = Walk(self, base)
   loop {
     decreases bus.pixel_count - walk.covered
-    invariant identical(walk.track, self) and walk.base == base
     invariant layered.is_layered_to(walk.covered, self, layers, base)
 
     beneath = walk.next() else return layered
     var start: Edge = beneath.start
-    prove beneath.setting == @setting_at(base, beneath.start)
-    prove beneath.setting.register() == base.register()
     while start < beneath.end {
       decreases beneath.end - start
       invariant beneath.start <= start <= beneath.end
@@ -59,19 +56,10 @@ fn layers_by_line(layers: [Layer], register: Register) -> List<List<Layer>> {
   claim are_by_line(result, layers, register)
 
   var by_line = List.filled(bus.height, List<Layer>())
-  for done, layer in layers {
-    invariant are_by_line(by_line, layers[..done], register)
-
+  for layer in layers {
     if layer.change.register() != register { continue }
     area = layer.area.on_screen() else continue
-    spec before = by_line
-    for y in area.top..area.bottom {
-      invariant by_line.size == bus.height and every line in 0..bus.height {
-        by_line[line] == if area.top <= line < y { before[line] + [layer] } else { before[line] }
-      }
-
-      by_line[y].push(layer)
-    }
+    for y in area.top..area.bottom { by_line[y].push(layer) }
   }
 
   by_line
@@ -108,6 +96,8 @@ fn first_span_under(layers: [Layer], beneath: Span) -> Span {
   var setting = beneath.setting, right = bus.width
   for done, layer in layers {
     invariant x < right <= bus.width
+
+    // Each layer so far is over all of these pixels or none, so they have one value.
     invariant every pixel in beneath.start..y * bus.width + right {
       setting == after_layers(layers[..done], beneath.setting, pixel)
     }

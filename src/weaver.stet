@@ -275,7 +275,6 @@ fn Plan.with_longer_run(
     :missed(suspect, unbooked) = obstacle else return none
     tried = count
     count += 1 + try help
-    prove unbooked.effects + effects[tried..count] == @effects + effects[..count]
     plan = unbooked.extended(effects[tried..count], base, sheet, suspect) catch next {
       obstacle = next
       continue
@@ -395,7 +394,6 @@ fn lay_over(beneath: Frozen<Track>, layers: [Layer], base: Setting) -> Frozen<Tr
   claim any_changes(layers, base.register()) or identical(result, beneath)
 
   if any_changes(layers, base.register()) { return Frozen.of(beneath.under(layers, base)) }
-  proof other_layers_change_nothing(beneath, layers, base)
   beneath
 }
 

@@ -40,18 +40,6 @@ proof fn none_is_missing(effects: [Effect], misfits: [Misfit]) {
   claim accepted(effects, misfits) == effects
 }
 
-proof fn other_layers_change_nothing(beneath: Track, layers: [Layer], base: Setting) {
-  require beneath.is_for(base.register())
-  require every layer in layers { layer.change.register() != base.register() }
-  claim beneath.is_layered(beneath, layers, base)
-
-  prove every pixel: bus.Pixel {
-    after_layers(layers, beneath.setting_at(base, pixel), pixel) == beneath.setting_at(base, pixel)
-  } by {
-    effect.layers_stay_in_place(layers, beneath.setting_at(base, pixel), pixel)
-  }
-}
-
 proof fn new_layers_go_on_top(
   bottom: Track,
   middle: Track,
@@ -78,8 +66,6 @@ proof fn plan_has_request(plan: Plan, base: Registers, sheet: read Sheet?) {
       promise.requested(plan.effects, base, pixel).get(register)
         == plan.tracks[register].setting_at(base.get(register), pixel)
     }
-  } by {
-    track_has_holds(plan.held[register], plan.effects, base, pixel, register)
   }
 }
 
@@ -113,9 +99,6 @@ proof fn pixel_gets_request(
     == wanted.get(register)
 
   plan_has_request(plan, base, sheet)
-  prove every each: Register {
-    wanted.get(each) == plan.tracks[each].setting_at(base.get(each), pixel)
-  }
 
   if plan.dependence is some(dependence) {
     dependence.marks_are_exact(plan.tracks, base, sheet, wanted, pixel, register)
@@ -349,13 +332,6 @@ proof fn untouched_pixel_stays(
 
   claim first == second
 
-  prove every register: Register {
-    promise.beneath_layers(all, base, pixel).get(register)
-      == promise.beneath_layers(effects, base, pixel).get(register)
-  }
-
-  prove layers_of(all) == layers_of(effects) + layers_of(more)
-  prove every layer in layers_of(more) { not layer.is_over(pixel) }
   prove every register: Register { first.get(register) == second.get(register) } by {
     beneath = promise.beneath_layers(effects, base, pixel).get(register)
     effect.layers_apply_in_turn(layers_of(effects), layers_of(more), beneath, pixel)
