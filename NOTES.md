@@ -1,10 +1,12 @@
 # Notes
 
 ## Open questions about the spec
-- "Existing games build unchanged" has one exception. An `Effect` has a new field for its layers, so a
-  game that takes one apart by the pattern `Effect { name, holds }` has to add `..` to it. Making an
-  effect and using its fields build as before. Is that acceptable? The alternative is a second type
-  of effect with its own `weave`, which every game that uses layers would have to convert to.
+- **A list that ends by making color 0 black can't be kept in a bank as it stands.** That move's word is
+  `00 00 00 00`, which loading can't tell from the filling. Ordinary scenes end so, such as a band of
+  color 0 on a black base, and without the move the band runs to the bottom of the screen. Saving such
+  a list would break rule 6, so it's refused, and the author has to put a wait at its end. Is that
+  acceptable? One alternative is for saving to add the wait, so that a bank may load as a longer list
+  that draws the same picture. Another is to mark the end of such a list with a word that's bad today.
 
 ## Rules that must always hold
 1. Every pixel shows exactly what the kept holds and layers add up to. A register starts from the kept
@@ -16,8 +18,10 @@
 4. If no holds clash and any list could show the layered picture, no effect is left out. An effect
    that's added at the end never pushes out an earlier one.
 5. Running a list never allocates, crashes or hangs, whatever the list holds.
-6. A list that's saved and loaded again is the same list.
+6. A list that's saved and loaded again is the same list, in a bank or not.
 7. All that's promised is as certain with layers as without.
+8. A saved bank has exactly the size that was asked for.
+9. No bank, whatever its bytes, can crash or hang the loading.
 
 ## Other rules
 - The console is the one that README.md describes. There's no real one to match.
@@ -43,5 +47,8 @@
 - Each hold that's turned into a layer makes a layer of its own. So where two that agree overlap, the
   shifts or tints that they become apply twice.
 - A fade tints an ink once, however often it's listed.
-- A saved list has no header.
+- A saved list has no header, in a bank or not.
+- If a bank is too small for a list that also ends by making color 0 black, it's the size that's
+  reported.
+- If a bank has several faults, the first is reported.
 - A `Wave` that's out of range is the caller's mistake.
