@@ -3,6 +3,7 @@
 
 pub module
 
+import ./src/bank
 import ./src/beam
 import ./src/bus
 import ./src/change
@@ -118,6 +119,9 @@ pub fn decode(bytes: [u8]) -> List<Instruction> fails BadList {
 
   instructions.decode(bytes)
 }
+
+// Loads the list that a cartridge bank holds, without the zero bytes that fill the rest of it.
+pub fn decode_bank(bytes: [u8]) -> List<Instruction> fails BadList { bank.decode(bytes) }
 
 // Lists the writes that a list makes in one frame, each with its bus slot.
 pub fn timeline(list: [Instruction]) -> List<Write> {

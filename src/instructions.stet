@@ -8,7 +8,7 @@
 import ./bus { Line, Position, Slot }
 import ./video { Register, Setting }
 
-const word_size = 4
+pub const word_size = 4
 const wait_code = 0x80
 
 pub type Instruction = wait(Position) | move(Setting)
