@@ -34,6 +34,7 @@ pub type View = video.View
 
 pub type BadList = instructions.BadList
 pub type Beam = beam.Beam
+pub type CannotSave = bank.CannotSave
 pub type Instruction = instructions.Instruction
 pub type Write = processor.Write
 
@@ -118,6 +119,15 @@ pub fn decode(bytes: [u8]) -> List<Instruction> fails BadList {
   claim never panics
 
   instructions.decode(bytes)
+}
+
+// Stores a list in a cartridge bank of `size` bytes: what `encode` returns, and then zero bytes.
+//
+// It fails if the bank is too small. It also fails if the list ends with `:move(:color(0, 0))`,
+// whose word is all zeros and would be lost with the filling. A wait after that move changes no
+// pixel, and lets the list be saved.
+pub fn encode_bank(list: [Instruction], size: Size) -> List<u8> fails CannotSave {
+  bank.encode(list, size)
 }
 
 // Loads the list that a cartridge bank holds, without the zero bytes that fill the rest of it.

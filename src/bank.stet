@@ -2,6 +2,30 @@
 
 import ./instructions { BadList, Instruction, word_size }
 
+// `too_small` has the number of bytes that the list needs.
+pub type CannotSave = too_small(Size) | ends_like_filling
+
+pub CannotSave is Shown {
+  fn text(self) -> Text {
+    match self {
+      :too_small(needed) => "the bank is too small: the list needs {needed} bytes"
+      :ends_like_filling =>
+        "the list's last move makes color 0 black, and looks like filling: add a wait after it"
+    }
+  }
+}
+
+pub fn encode(list: [Instruction], size: Size) -> List<u8> fails CannotSave {
+  var bank = instructions.encode(list)
+  if bank.size > size { fail :too_small(bank.size) }
+
+  // Loading would take this word for filling, and return another list.
+  if list.last() is some(last) and last.word() == 0 { fail :ends_like_filling }
+
+  bank.grow_to(size, 0)
+  bank
+}
+
 // The list ends with the last word that has a byte other than zero.
 pub fn decode(bank: [u8]) -> List<Instruction> fails BadList {
   last = bank.find_last_where(byte => byte != 0) else return []

@@ -11,6 +11,43 @@ const black: Instruction = :move(:color(0, 0))
 
 fn zeros(count: Size) -> List<u8> { List.filled(count, u8(0)) }
 
+test "a bank is the list's words, and then zeros" {
+  filling: Size = each(0, 3, 8)
+  expect encode(red_list, 8 + filling) == red_words + zeros(filling)
+  expect encode([first_wait], 8) == [0x80, 0, 0, 0, 0, 0, 0, 0]
+}
+
+test "the empty list makes a blank bank" {
+  size: Size = each(0, 3, 4)
+  expect encode([], size) == zeros(size)
+}
+
+test "a bank that's too small is refused, with the size that the list needs" {
+  expect encode(red_list, each(0, 7)) fails :too_small(8)
+  expect encode([first_wait, black], 7) fails :too_small(8)
+  expect CannotSave.too_small(8).text() == "the bank is too small: the list needs 8 bytes"
+}
+
+test "a list whose last word looks like filling is refused" {
+  list = each([black], red_list + [black])
+  expect encode(list, 4 * list.size + each(0, 1, 4, 100)) fails :ends_like_filling
+}
+
+test "a list that's saved in a bank and loaded is the same list" (
+  start: List<Instruction>,
+  end: List<Instruction>,
+  spare: u8,
+) {
+  list = start + List.filled(each(0..=2), black) + end
+  size = 4 * list.size + spare
+  if list.last() == black {
+    expect encode(list, size) fails :ends_like_filling
+  } else {
+    expect encode(list, size).size == size
+    expect decode(encode(list, size)) == list
+  }
+}
+
 test "a bank loads without its filling" {
   expect decode(red_words + zeros(each(0, 3, 8))) == red_list
 }
