@@ -127,11 +127,22 @@ pub fn decode(bytes: [u8]) -> List<Instruction> fails BadList {
 // whose word is all zeros and would be lost with the filling. A wait after that move changes no
 // pixel, and lets the list be saved.
 pub fn encode_bank(list: [Instruction], size: Size) -> List<u8> fails CannotSave {
+  claim never panics
+  claim if succeeds { result.size == size and bank.holds(result, list) }
+  claim succeeds == (4 * list.size <= size and not bank.ends_in_black(list))
+  claim if 4 * list.size > size { fails :too_small(4 * list.size) }
+
   bank.encode(list, size)
 }
 
 // Loads the list that a cartridge bank holds, without the zero bytes that fill the rest of it.
-pub fn decode_bank(bytes: [u8]) -> List<Instruction> fails BadList { bank.decode(bytes) }
+pub fn decode_bank(bytes: [u8]) -> List<Instruction> fails BadList {
+  claim never panics
+  claim terminates
+  claim if succeeds { bank.holds(bytes, result) }
+
+  bank.decode(bytes)
+}
 
 // Lists the writes that a list makes in one frame, each with its bus slot.
 pub fn timeline(list: [Instruction]) -> List<Write> {

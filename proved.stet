@@ -1,6 +1,7 @@
 // Claims about the calls that a game makes, where no one function of the package can carry them.
 
-import ./beamfx { Beam, Effect, Instruction, Pixel, Registers, Rgb, Sheet }
+import ./beamfx { Beam, Effect, Instruction, Pixel, Position, Registers, Rgb, Sheet }
+import ./src/bank
 import ./src/beam { is_drawn }
 import ./src/processor
 import ./src/promise
@@ -33,6 +34,17 @@ pub fn run_follows_list(edit beam: Beam, list: [Instruction], sheet: Sheet) -> L
 // A list that's saved and loaded again is the same list.
 pub proof fn list_survives_saving(list: [Instruction]) {
   claim beamfx.decode(beamfx.encode(list)) == list
+}
+
+// So is one that's saved in a bank, of any size that `encode_bank` accepts.
+pub proof fn list_survives_a_bank(list: [Instruction], size: Size) {
+  claim if beamfx.encode_bank(list, size) returns bytes { beamfx.decode_bank(bytes) == list }
+}
+
+// With a wait at its end, any list can be saved in a bank that has room, and makes the same writes.
+pub proof fn last_wait_is_harmless(list: [Instruction], position: Position) {
+  claim not bank.ends_in_black(list + [:wait(position)])
+  claim processor.writes_of(list + [:wait(position)]) == processor.writes_of(list)
 }
 
 // The picture that the game gets back has the color that was asked for at every pixel, whatever the

@@ -15,7 +15,27 @@ pub CannotSave is Shown {
   }
 }
 
+// The bank is the words of the list's instructions, and then nothing but zero bytes.
+pub spec fn holds(bank: [u8], list: [Instruction]) -> Bool {
+  end = word_size * list.size
+  end <= bank.size
+    and instructions.stores(bank[..end], list)
+    and every i in end..bank.size { bank[i] == 0 }
+}
+
+pub spec fn ends_in_black(list: [Instruction]) -> Bool { list.last() is some(:move(:color(0, 0))) }
+
 pub fn encode(list: [Instruction], size: Size) -> List<u8> fails CannotSave {
+  claim never panics
+  claim succeeds == (word_size * list.size <= size and not ends_in_black(list))
+  claim if succeeds { result.size == size and holds(result, list) }
+  claim if fails CannotSave(reason) {
+    match reason {
+      :too_small(needed) => needed == word_size * list.size and needed > size
+      :ends_like_filling => word_size * list.size <= size
+    }
+  }
+
   var bank = instructions.encode(list)
   if bank.size > size { fail :too_small(bank.size) }
 
@@ -28,6 +48,13 @@ pub fn encode(list: [Instruction], size: Size) -> List<u8> fails CannotSave {
 
 // The list ends with the last word that has a byte other than zero.
 pub fn decode(bank: [u8]) -> List<Instruction> fails BadList {
+  claim never panics
+  claim terminates
+  claim if succeeds { holds(bank, result) and not ends_in_black(result) }
+  claim every saved: List<Instruction> {
+    if holds(bank, saved) and not ends_in_black(saved) { succeeds and result == saved }
+  }
+
   last = bank.find_last_where(byte => byte != 0) else return []
   instructions.decode(bank.first_items((last + 1).round_up(word_size)))
 }
