@@ -43,6 +43,7 @@ The demo draws a sunset over a lake with sixteen effects, and reports one more t
 | `Beam.run(list, sheet)` | Draws a frame, and returns its 0xRRGGBB pixels row by row. |
 | `timeline(list)` | Lists each write with its line and bus slot. |
 | `encode(list)`, `decode(bytes)` | Save and load a list, at four bytes an instruction. There's no length or checksum, so a file that's cut between two words loads as a shorter list. |
+| `encode_bank(list, size)`, `decode_bank(bytes)` | Save and load a list in a cartridge bank of a fixed size. See "Banks". |
 | `effects.…` | `ripple`, `reflection`, `gradient`, `color_bars`, `split_screen`, `shake`, `fade`, and `line_by_line` for your own. |
 
 **A list that's woven with a sheet is right only for that sheet,** since it may change a color
@@ -95,6 +96,35 @@ Any effect can be turned into layers. `as_covers()` returns it with its holds as
 with its scroll holds as shifts by their values, and `as_tints(strength)` with its color holds as
 tints. The new layers keep the holds' order, and come before any that it had.
 
+## Banks
+A cartridge bank holds the list's words, as `encode` saves them, and then zero bytes up to its size,
+which may be any number of bytes from 0 up, as far as memory allows. There's no header.
+
+```stet
+import games/beamfx { Area, Effect, Position, Registers }
+
+fn main() {
+  var band = Effect { name: "band" }
+  band.hold(:color(0, 0x000080), Area { top: 100, bottom: 110 })
+  var list = beamfx.weave([band], Registers {})
+  list.push(:wait(Position { line: 239, slot: 99 }))  // This list ended by making color 0 black.
+
+  bank = beamfx.encode_bank(list, 256)
+  Console.print("{bank.size} {beamfx.decode_bank(bank) == list}")  // 256 true
+}
+```
+
+`encode_bank` fails with `:too_small(needed)` if the list needs more bytes than the bank has.
+`decode_bank` drops the zero words at the bank's end, so a blank bank is the empty list. Any odd bytes
+after the last whole word are filling if they're all zero, and otherwise an incomplete word. A bad or
+incomplete word is refused with its offset, as `decode` does.
+
+**A list in a bank can't end with `:move(:color(0, 0))`,** which makes color 0 black. That word is all
+zeros, and would be lost with the filling, so `encode_bank` fails with `:ends_like_filling`. A woven
+list can end so, as where a band of color 0 gives way to a black base. Put a wait at its end, as above,
+which takes four bytes and changes no pixel. Do the same before you pad such a list by hand, since
+loading can't tell that the move was there. Anywhere else in a list, that move is kept.
+
 ## The console
 - **Picture.** The screen is 320 by 240 pixels. It shows a sheet of 512 by 512 inks, which repeats in
   every direction.
@@ -132,6 +162,10 @@ src/change.stet, and src/promise.stet defines the builder's promise.
 - Weaving never panics or hangs. There's no proved limit on its time or memory.
 - A list that's saved and loaded again is the same list. Each instruction has exactly one word, and no
   bytes can make `decode` panic.
+- A saved bank has exactly the size that was asked for, holds the list's words and then zeros, and
+  loads as the same list. Saving fails only if the bank is too small, and then says how many bytes are
+  needed, or if the list ends by making color 0 black. A wait at a list's end changes none of its writes.
+- No bank can make `decode_bank` panic or hang, and it drops nothing but zero bytes at the end.
 
 **The proofs stop at the definition of the console,** which the claims share with the code: the
 registers' numbers, which slots are free, which pixel first sees a write, how the processor steps
@@ -146,7 +180,7 @@ through a list, and which ink a pixel shows. That those match "The console" abov
 - That an effect which is added at the end pushes no earlier one out, where there's a misfit among the
   earlier ones too.
 - That a list has no needless move. Waits are kept few, but not always the fewest.
-- The layout of the words, and the offset that `decode` reports for a bad one.
+- The layout of the words, and the fault and offset that `decode` or `decode_bank` reports.
 - The ready-made effects, and `as_covers`, `as_shifts` and `as_tints`. The proofs cover whatever holds
   and layers they make, but not that those are the right ones, or that making them can't panic.
 
