@@ -141,8 +141,9 @@ loading can't tell that the move was there. Anywhere else in a list, that move i
   the line plus 22 in 16 bits, and the slot.
 
 ## What's proved
-These hold for every input, with layers or without. The claims are in beamfx.stet, proved.stet and
-src/change.stet, and src/promise.stet defines the builder's promise.
+These hold for every input, with layers or without, as long as memory doesn't run out. The claims are
+in beamfx.stet, proved.stet, src/change.stet and src/instructions.stet, and src/promise.stet defines
+the builder's promise.
 - **A woven list gives each register its requested value at every pixel that depends on it,** whatever
   the last frame left there. `Beam.run` then returns the requested color at every pixel, on the sheet
   that the list was woven for, or on any sheet if it was woven for none.
@@ -151,25 +152,30 @@ src/change.stet, and src/promise.stet defines the builder's promise.
   values in that table.
 - Each effect is either shown whole, or left out whole and reported with its index, its name and a
   line of the screen. Which line, and the reason, are only tested.
-- If no holds clash and any list at all could show all the effects, none is left out. Likewise, if the
-  first few fit, none of those is left out, whatever comes after them.
-- An effect is left out only if it doesn't fit beside those that were kept before it, either alone or
-  together with the next effect, the next two, and so on. Effects don't fit if their holds clash, even
-  where that wouldn't show, or if no list could show them.
+- If the effects fit, none is left out. They *fit* if no holds clash, and some list could give every
+  pixel the requested values of the registers that it depends on. A picture that merely looks the same
+  doesn't count, so a clash or a split screen's edge can be refused even where nobody would see it.
+- If the first few effects fit, none of those is left out, whatever comes after them.
+- An effect is left out only if it doesn't fit beside those that were kept before it: not alone, nor
+  together with the next effect, the next two, and so on.
 - For any list, the processor never makes two writes in one bus slot, or one in a fetch's slot.
 - For any list, `Beam.run` draws each pixel from what the registers hold as the beam passes it, and
   never allocates, frees, panics or hangs.
-- Weaving never panics or hangs. There's no proved limit on its time or memory.
+- Weaving never panics, and always ends. There's no proved limit on its time or memory, and a few
+  hundred overlapping fades that don't fit can take minutes.
 - A list that's saved and loaded again is the same list. Each instruction has exactly one word, and no
   bytes can make `decode` panic.
 - A saved bank has exactly the size that was asked for, holds the list's words and then zeros, and
   loads as the same list. Saving fails only if the bank is too small, and then says how many bytes are
   needed, or if the list ends by making color 0 black. A wait at a list's end changes none of its writes.
-- No bank can make `decode_bank` panic or hang, and it drops nothing but zero bytes at the end.
+- No bank can make `decode_bank` panic or hang, and it drops nothing but zero bytes at the end. In a
+  bank that was padded by hand, those may include moves that make color 0 black (see "Banks").
 
 **The proofs stop at the definition of the console,** which the claims share with the code: the
 registers' numbers, which slots are free, which pixel first sees a write, how the processor steps
 through a list, and which ink a pixel shows. That those match "The console" above is only tested.
+The same goes for which pixels an `Area` has: it includes `left` and `top` but not `right` or `bottom`,
+and a side that's left out is the screen's.
 
 ## What's only tested
 - That the processor and the beam agree with a plain console, which is written from this page and
