@@ -55,3 +55,44 @@ README.md or NOTES.md names each of these, and each was seen.
    line 200 between the halves of a split screen, the left half is reported too, for too few slots on
    line 0. Nothing says that it fits once the other misfit is gone.
 5. **A bank size that's larger than memory,** such as 2^50, stops the program as out of memory.
+
+## 2027-01-09, a second review, at e059932
+
+**No new bug was found.** The code hasn't changed since the review above, so its bug is still open.
+
+### More on that bug: shakes are slow too
+```stet
+wipe = List.filled_by(320, i => effects.shake("step {i}", Area { right: i + 1 }, 1, 1))
+list = beamfx.weave(wipe, Registers {})
+```
+
+This reported 319 misfits after **154 s**, running alone in a program made by `stet build`.
+`weave_what_fits` takes over two minutes on it too, with a sheet or without, and 0.4 s with the effects
+in reverse order. README.md warns of minutes only for fades, so try a fix on this scene as well.
+
+### What was tried
+Apart from the demo and the benchmark, all of it was from another project that added the package.
+- 4,000 random scenes of 2 to 14 effects, with a sheet and without, agree with a separate model that
+  works pixel by pixel. They mix holds, layers, all seven ready-made effects, and `as_covers`,
+  `as_shifts` and `as_tints`. Each of some 3,900 misfits had the right line and reason, each clash
+  named the right effect, and each list gave the right values with no needless move.
+- 37 other large scenes were timed, with a sheet and without, with up to 76,801 effects and four runs at
+  once. Those that fit took under a second. The slowest had thousands of misfits or stacked tints: 23 s
+  for 19,200 fades of 2 by 2 pixels, and 19 s for a round glow of 120 rings. None used over 230 MiB.
+- 2,000 scenes that were woven in tasks, sharing one sheet, gave the same lists as one at a time.
+  Drawing over a returned frame leaves no trace in the next.
+- A list of four million moves came back from a bank of 256 MiB and three bytes, and ran, in 0.3 s.
+- The caller passes `stet release` and `stet prove deps`, and can prove that its own call of `Beam.run`
+  never allocates or panics.
+- The demo reports only the fog in each of its 120 frames. It copes with extreme frame numbers, a link
+  and bad paths, and its picture looks right. The benchmark's times match README.md's.
+
+### More known gaps, for the owner to decide
+README.md or NOTES.md names each of these, and each was seen.
+1. **A sheet that changes after weaving is drawn wrong with no warning.** Weave no effects for a blank
+   sheet, with color 1 at 0x30a040 in the base, and then set one pixel to ink 1. A new beam draws it
+   black, since the list never sets a color that wasn't shown, not even to its base value.
+2. **An even shape becomes uneven as tints.** A white cross of two overlapping holds, after
+   `as_tints(128)` on black, is 0x808080 on its arms and 0xc0c0c0 in the middle.
+3. **A `Wave` that's out of range stops the game,** as with a length of 0.5 that's worked out at run
+   time. README.md says that it panics, but only effects.stet gives the range.
