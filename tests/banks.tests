@@ -1,6 +1,7 @@
 // Woven lists in cartridge banks, as a game would keep them.
 
-import beamfx { Area, Effect, Instruction, Position, Registers, Rgb, Sheet }
+import beamfx { Area, Effect, Instruction, Registers, Rgb, Sheet }
+import beamfx/effects { Bar }
 
 const navy: Rgb = 0x000080
 
@@ -23,6 +24,7 @@ test "a woven list comes back from its bank, with the black that it starts from"
   sea = Area { top: 100, bottom: 240 }
   list = navy_across(sea)
   expect list.size == 21 and beamfx.encode(list).size == 84
+  expect list.last() is some(:move(_))
 
   bank = beamfx.encode_bank(list, 256)
   expect bank == beamfx.encode(list) + List.filled(172, u8(0))
@@ -30,14 +32,27 @@ test "a woven list comes back from its bank, with the black that it starts from"
   expect_navy_across(beamfx.decode_bank(bank), sea)
 }
 
-test "a band on black can be saved once its list ends with a wait" {
+test "a band on black ends with a wait, so it comes back from any bank that has room" {
   band = Area { top: 100, bottom: 110 }
-  var list = navy_across(band)
-  expect list.last() == :move(:color(0, 0))
-  expect beamfx.encode_bank(list, 256) fails :ends_like_filling
+  list = navy_across(band)
+  expect list.size == 24 and list[22] == :move(:color(0, 0)) and list[23] is :wait(_)
+  expect beamfx.encode_bank(list, 92) fails :too_small(96)
 
-  list.push(:wait(Position { line: 239, slot: 99 }))
-  loaded = beamfx.decode_bank(beamfx.encode_bank(list, 256))
+  by_hand = beamfx.encode(list) + List.filled(32, u8(0))
+  loaded = beamfx.decode_bank(each(beamfx.encode_bank(list, each(96, 4096)), by_hand))
   expect loaded == list
   expect_navy_across(loaded, band)
+}
+
+test "a bar that moves down a black screen can be saved in every frame" {
+  for top in 0..beamfx.height {
+    bar = effects.color_bars("bar", 0, [Bar { top, bottom: top + 15, color: 0xff4080 }])
+    list = beamfx.weave([bar], Registers {})
+    expect beamfx.decode_bank(beamfx.encode_bank(list, 4 * list.size)) == list
+  }
+}
+
+test "an author's list that ends by making color 0 black is refused for that at every size" {
+  list: List<Instruction> = [:move(:color(1, 0xff0000)), :move(:color(0, 0))]
+  expect beamfx.encode_bank(list, each(0, 7, 8, 4096)) fails :ends_like_filling
 }
