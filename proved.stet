@@ -41,6 +41,31 @@ pub proof fn list_survives_a_bank(list: [Instruction], size: Size) {
   claim if beamfx.encode_bank(list, size) returns bytes { beamfx.decode_bank(bytes) == list }
 }
 
+// A bank of the size that saving asks for is never refused.
+pub proof fn needed_size_is_enough(list: [Instruction], size: Size) {
+  claim if beamfx.encode_bank(list, size) fails :too_small(needed) {
+    beamfx.encode_bank(list, needed) succeeds
+  }
+}
+
+// Any woven list can be saved in a bank of four bytes for each instruction, or a larger one. It
+// loads as the same list from there, and from a bank that was padded by hand.
+pub proof fn woven_list_survives_a_bank(
+  effects: [Effect],
+  base: Registers,
+  sheet: read Sheet?,
+  padded: [u8],
+) {
+  spec list = beamfx.weave_what_fits(effects, base, sheet).list
+
+  claim if beamfx.weave(effects, base, sheet) returns whole { whole == list }
+  claim if padded.size >= 4 * list.size {
+    beamfx.encode_bank(list, padded.size) returns bytes and beamfx.decode_bank(bytes) == list
+  }
+
+  claim if bank.holds(padded, list) { beamfx.decode_bank(padded) == list }
+}
+
 // With a wait at its end, any list can be saved in a bank that has room, and makes the same writes.
 pub proof fn last_wait_is_harmless(list: [Instruction], position: Position) {
   claim not bank.ends_in_black(list + [:wait(position)])
