@@ -1,12 +1,7 @@
 # Notes
 
 ## Open questions about the spec
-- **A list that ends by making color 0 black can't be kept in a bank as it stands.** That move's word is
-  `00 00 00 00`, which loading can't tell from the filling. Ordinary scenes end so, such as a band of
-  color 0 on a black base, and without the move the band runs to the bottom of the screen. Saving such
-  a list would break rule 6, so it's refused, and the author has to put a wait at its end. Is that
-  acceptable? One alternative is for saving to add the wait, so that a bank may load as a longer list
-  that draws the same picture. Another is to mark the end of such a list with a word that's bad today.
+None.
 
 ## Rules that must always hold
 1. Every pixel shows exactly what the kept holds and layers add up to. A register starts from the kept
@@ -22,6 +17,8 @@
 7. All that's promised is as certain with layers as without.
 8. A saved bank has exactly the size that was asked for.
 9. No bank, whatever its bytes, can crash or hang the loading.
+10. Every woven list can be saved in a bank of four bytes for each instruction, and loads as the same
+    list.
 
 ## Other rules
 - The console is the one that README.md describes. There's no real one to match.
@@ -48,7 +45,6 @@
   shifts or tints that they become apply twice.
 - A fade tints an ink once, however often it's listed.
 - A saved list has no header, in a bank or not.
-- If a bank is too small for a list that also ends by making color 0 black, it's the size that's
-  reported.
+- The wait that ends a woven list, where it needs one, is for line 239, slot 99.
 - If a bank has several faults, the first is reported.
 - A `Wave` that's out of range is the caller's mistake.

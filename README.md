@@ -101,29 +101,29 @@ A cartridge bank holds the list's words, as `encode` saves them, and then zero b
 which may be any number of bytes from 0 up, as far as memory allows. There's no header.
 
 ```stet
-import games/beamfx { Area, Effect, Position, Registers }
+import games/beamfx { Area, Effect, Registers }
 
 fn main() {
   var band = Effect { name: "band" }
   band.hold(:color(0, 0x000080), Area { top: 100, bottom: 110 })
-  var list = beamfx.weave([band], Registers {})
-  list.push(:wait(Position { line: 239, slot: 99 }))  // This list ended by making color 0 black.
+  list = beamfx.weave([band], Registers {})
 
   bank = beamfx.encode_bank(list, 256)
   Console.print("{bank.size} {beamfx.decode_bank(bank) == list}")  // 256 true
 }
 ```
 
-`encode_bank` fails with `:too_small(needed)` if the list needs more bytes than the bank has.
-`decode_bank` drops the zero words at the bank's end, so a blank bank is the empty list. Any odd bytes
-after the last whole word are filling if they're all zero, and otherwise an incomplete word. A bad or
-incomplete word is refused with its offset, as `decode` does.
+`encode_bank` fails with `:too_small(needed)` if the list needs more bytes than the bank has, and a
+bank of that size always works. `decode_bank` drops the zero words at the bank's end, so a blank bank is
+the empty list. Any odd bytes after the last whole word are filling if they're all zero, and otherwise
+an incomplete word. A bad or incomplete word is refused with its offset, as `decode` does.
 
 **A list in a bank can't end with `:move(:color(0, 0))`,** which makes color 0 black. That word is all
-zeros, and would be lost with the filling, so `encode_bank` fails with `:ends_like_filling`. A woven
-list can end so, as where a band of color 0 gives way to a black base. Put a wait at its end, as above,
-which takes four bytes and changes no pixel. Do the same before you pad such a list by hand, since
-loading can't tell that the move was there. Anywhere else in a list, that move is kept.
+zeros, and would be lost with the filling. A woven list that would end so has one wait after that move,
+so any woven list can be saved, or padded by hand. A list of your own that ends so is refused with
+`:ends_like_filling`, whatever the bank's size. Put a wait at its end, which takes four bytes and changes
+no pixel. Do the same before you pad such a list by hand, since loading can't tell that the move was
+there. Anywhere else in a list, that move is kept.
 
 ## The console
 - **Picture.** The screen is 320 by 240 pixels. It shows a sheet of 512 by 512 inks, which repeats in
@@ -166,10 +166,14 @@ the builder's promise.
 - A list that's saved and loaded again is the same list. Each instruction has exactly one word, and no
   bytes can make `decode` panic.
 - A saved bank has exactly the size that was asked for, holds the list's words and then zeros, and
-  loads as the same list. Saving fails only if the bank is too small, and then says how many bytes are
-  needed, or if the list ends by making color 0 black. A wait at a list's end changes none of its writes.
+  loads as the same list. Saving fails only if the list ends by making color 0 black, or else if the
+  bank is too small, and then it names a size that works. A wait at a list's end changes none of its
+  writes.
+- Every woven list can be saved in any bank that has four bytes for each instruction. It loads as the
+  same list from there, or from a bank that was padded by hand.
 - No bank can make `decode_bank` panic or hang, and it drops nothing but zero bytes at the end. In a
-  bank that was padded by hand, those may include moves that make color 0 black (see "Banks").
+  list of your own that was padded by hand, those may include moves that make color 0 black (see
+  "Banks").
 
 **The proofs stop at the definition of the console,** which the claims share with the code: the
 registers' numbers, which slots are free, which pixel first sees a write, how the processor steps
@@ -185,7 +189,8 @@ and a side that's left out is the screen's.
   also compared with plans that are made without batches.
 - That an effect which is added at the end pushes no earlier one out, where there's a misfit among the
   earlier ones too.
-- That a list has no needless move. Waits are kept few, but not always the fewest.
+- That a list has no needless move. Waits are kept few, but not always the fewest, and a woven list
+  ends with one only if its last move makes color 0 black.
 - The layout of the words, and the fault and offset that `decode` or `decode_bank` reports.
 - The ready-made effects, and `as_covers`, `as_shifts` and `as_tints`. The proofs cover whatever holds
   and layers they make, but not that those are the right ones, or that making them can't panic.

@@ -123,14 +123,18 @@ pub fn decode(bytes: [u8]) -> List<Instruction> fails BadList {
 
 // Stores a list in a cartridge bank of `size` bytes: what `encode` returns, and then zero bytes.
 //
-// It fails if the bank is too small. It also fails if the list ends with `:move(:color(0, 0))`,
-// whose word is all zeros and would be lost with the filling. A wait after that move changes no
-// pixel, and lets the list be saved.
+// It fails if the bank is too small. Whatever the size, it refuses a list that ends with
+// `:move(:color(0, 0))`, whose word is all zeros and would be lost with the filling. A wait after
+// that move changes no pixel, and lets the list be saved. A woven list already has that wait.
 pub fn encode_bank(list: [Instruction], size: Size) -> List<u8> fails CannotSave {
   claim never panics
   claim if succeeds { result.size == size and bank.holds(result, list) }
   claim succeeds == (4 * list.size <= size and not bank.ends_in_black(list))
-  claim if 4 * list.size > size { fails :too_small(4 * list.size) }
+  claim if bank.ends_in_black(list) {
+    fails :ends_like_filling
+  } else if 4 * list.size > size {
+    fails :too_small(4 * list.size)
+  }
 
   bank.encode(list, size)
 }

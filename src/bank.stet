@@ -25,23 +25,30 @@ pub spec fn holds(bank: [u8], list: [Instruction]) -> Bool {
 
 pub spec fn ends_in_black(list: [Instruction]) -> Bool { list.last() is some(:move(:color(0, 0))) }
 
+// Whether loading would take the list's last word for filling, and so return another list.
+pub fn ends_like_filling(list: [Instruction]) -> Bool {
+  claim result == ends_in_black(list)
+
+  list.last() is some(last) and last.word() == 0
+}
+
 pub fn encode(list: [Instruction], size: Size) -> List<u8> fails CannotSave {
   claim never panics
   claim succeeds == (word_size * list.size <= size and not ends_in_black(list))
   claim if succeeds { result.size == size and holds(result, list) }
   claim if fails CannotSave(reason) {
     match reason {
-      :too_small(needed) => needed == word_size * list.size and needed > size
-      :ends_like_filling => word_size * list.size <= size
+      :too_small(needed) =>
+        needed == word_size * list.size and needed > size and not ends_in_black(list)
+      :ends_like_filling => ends_in_black(list)
     }
   }
 
+  // No size would help, so this comes first.
+  if ends_like_filling(list) { fail :ends_like_filling }
+
   var bank = instructions.encode(list)
   if bank.size > size { fail :too_small(bank.size) }
-
-  // Loading would take this word for filling, and return another list.
-  if list.last() is some(last) and last.word() == 0 { fail :ends_like_filling }
-
   bank.grow_to(size, 0)
   bank
 }

@@ -24,13 +24,13 @@ test "the empty list makes a blank bank" {
 
 test "a bank that's too small is refused, with the size that the list needs" {
   expect encode(red_list, each(0, 7)) fails :too_small(8)
-  expect encode([first_wait, black], 7) fails :too_small(8)
+  expect encode([black, first_wait], 7) fails :too_small(8)
   expect CannotSave.too_small(8).text() == "the bank is too small: the list needs 8 bytes"
 }
 
-test "a list whose last word looks like filling is refused" {
-  list = each([black], red_list + [black])
-  expect encode(list, 4 * list.size + each(0, 1, 4, 100)) fails :ends_like_filling
+test "a list whose last word looks like filling is refused, whatever the size" {
+  list = each([black], [first_wait, black], red_list + [black])
+  expect encode(list, 4 * list.size + each(-4, -1, 0, 1, 4, 100)) fails :ends_like_filling
 }
 
 test "a list that's saved in a bank and loaded is the same list" (

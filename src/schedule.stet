@@ -6,7 +6,8 @@
 
 part proofs/schedule
 
-import ./bus { Pixel, Turn, TurnCount }
+import ./bank
+import ./bus { Pixel, Position, Turn, TurnCount }
 import ./instructions { Instruction }
 import ./processor { Write }
 import ./video { Registers, Setting }
@@ -269,11 +270,14 @@ fn TurnSet.last_absent(self, start: TurnCount, end: TurnCount) -> Turn? {
   none
 }
 
+const end_of_frame = Position { line: bus.height - 1, slot: bus.slots_per_line - 1 }
+
 // Writes a list that makes each move in its turn. A wait needs a turn too, but it's only needed
 // where there's a gap, so it takes the gap's first.
 internal fn emit(bookings: [Booking]) -> List<Instruction> {
   proved require is_in_order(bookings)
   claim processor.writes_of(result) == bookings.map(booking => booking.write())
+  claim not bank.ends_in_black(result)
 
   var list = List<Instruction>(), next_turn = 0
   for done, booking in bookings {
@@ -286,5 +290,7 @@ internal fn emit(bookings: [Booking]) -> List<Instruction> {
     next_turn = booking.turn + 1
   }
 
+  // This wait changes no write, and keeps the last move from being lost in a bank's filling.
+  if bank.ends_like_filling(list) { list.push(:wait(end_of_frame)) }
   list
 }

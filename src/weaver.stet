@@ -2,6 +2,7 @@
 
 part obstacle, proofs/weaver
 
+import ./bank
 import ./bus
 import ./dependence { Dependence }
 import ./effect { Effect, Layer, after_layers, layers_of }
@@ -72,6 +73,7 @@ pub spec fn had_to_go(
 pub fn weave_what_fits(effects: [Effect], base: Registers, sheet: read Sheet?) -> Woven {
   claim promise.delivers(result.list, accepted(effects, result.misfits), base, sheet)
   claim promise.all_agree(accepted(effects, result.misfits), base)
+  claim not bank.ends_in_black(result.list)
   claim are_named(result.misfits, effects)
   claim every misfit in result.misfits {
     had_to_go(misfit.index, effects, result.misfits, base, sheet)

@@ -62,6 +62,10 @@ fn check_scene(scene: Scene) -> List<Misfit> {
   expect plain_weaver.verdict(kept, base, sheet) == :fits(moves)
   expect plain_console.writes(list).size == moves
 
+  // It ends with a wait just if its last move makes color 0 black.
+  last_move = list.last_where(instruction => instruction is :move(_))
+  expect (list.last() is some(:wait(_))) == (last_move is some(:move(:color(0, 0))))
+
   // Whatever the last frame left in the registers, each pixel finds what it needs there.
   wanted = plain_weaver.requested(kept, base)
   var rng = random.new(list.size)
