@@ -189,3 +189,38 @@ test "a fade of thirteen inks fits" {
   expect misfits(scene).is_empty() and moves(scene) == 45
   expect registers_at(scene, 0, 50).colors[0] == 0xccccff
 }
+
+fn holding_all(name: Str, setting: Setting, areas: [Area]) -> Effect {
+  Effect { name, holds: areas.map(area => beamfx.Hold { setting, area }) }
+}
+
+test "a cross that's turned into tints is even, unless its bars are separate effects" {
+  (white, bars) = (Setting.color(0, 0xffffff), [lines(100, 139), Area { left: 144, right: 176 }])
+  cross = woven([holding_all("cross", white, bars).as_tints(128)])
+  for pixel, rgb in picture(cross) {
+    expect rgb == if bars.any(bar => bar.has(pixel % 320, pixel / 320)) { 0x808080 } else { 0 }
+  }
+
+  apart = woven([0, 1].map(i => holding("bar", white, bars[i]).as_tints(128)))
+  expect registers_at(apart, 160, 120).colors[0] == 0xc0c0c0
+}
+
+test "holds that agree shift once where they overlap" {
+  scene =
+    woven([holding_all("pan", :scroll_x(0, 5), [lines(100, 139), lines(120, 159)]).as_shifts()])
+  expect [100, 130, 159, 160].map(y => registers_at(scene, 0, y).scroll_x[0]) == [5, 5, 5, 0]
+}
+
+test "holds that agree leave no false edge as tints" {
+  halves = holding_all("halves", :color(0, 0xffffff), [Area { right: 101 }, Area { left: 50 }])
+  scene = woven([halves.as_tints(128)])
+  expect misfits(scene).is_empty() and moves(scene) == 19
+  expect picture(scene).all(rgb => rgb == 0x808080)
+}
+
+test "a value that comes again tints in its first place, but covers in its last" {
+  var flag = Effect { name: "flag" }
+  for rgb in [beamfx.Rgb(0xff0000), 0x0000ff, 0xff0000] { flag.hold(:color(0, rgb)) }
+  expect picture(woven([flag.as_tints(128)])).all(rgb => rgb == 0x400080)
+  expect picture(woven([flag.as_covers()])).all(rgb => rgb == 0xff0000)
+}
