@@ -1,3 +1,5 @@
+import random
+
 fn on_line(y: Int) -> Area { Area { top: y, bottom: y + 1 } }
 
 // Each hold and layer has a line of its own, so that they can be told apart.
@@ -37,4 +39,91 @@ test "only scroll holds become shifts" {
 
 test "only color holds become tints" {
   expect mixed().as_tints(7) == converted([0, 2, 3], [(1, :tint(2, 20, 7)), (4, :tint(1, 10, 7))])
+}
+
+// Few sides and few settings, so that holds often meet, overlap and agree. Some areas are empty,
+// and some reach past the screen.
+const columns = [Int.min_value(), -2, 0, 1, 2, 63, 64, 200, 319, 320, Int.max_value()]
+const lines = [Int.min_value(), -2, 0, 1, 2, 100, 239, 240, Int.max_value()]
+
+const settings: List<Setting> = [
+  :color(0, 5),
+  :color(0, 6),
+  :color(1, 5),
+  :scroll_x(0, 5),
+  :scroll_x(0, 6),
+  :scroll_x(1, 5),
+  :scroll_y(0, 5),
+  :view(1),
+]
+
+fn any_sides(edit rng: random.Rng, choices: [Int]) -> (Int, Int) {
+  (first, second) = (choices[rng.below(choices.size)], choices[rng.below(choices.size)])
+  if rng.chance(0.9) { (min(first, second), max(first, second)) } else { (first, second) }
+}
+
+// The effect has a layer of its own twice over, which has to stay so.
+fn overlapping(seed: u32) -> Effect {
+  var rng = random.new(seed), effect = Effect { name: "overlapping" }
+  kinds = List.filled_by(rng.between(1, 5), _ => settings[rng.below(settings.size)])
+  for _ in 0..rng.below(14) {
+    ((left, right), (top, bottom)) = (any_sides(edit rng, columns), any_sides(edit rng, lines))
+    effect.hold(kinds[rng.below(kinds.size)], Area { left, top, right, bottom })
+  }
+
+  for change in [Change.tint(0, 5, 7), :shift_x(0, 5)] {
+    for _ in 0..2 { effect.layer(change, Area { bottom: 100 }) }
+  }
+
+  effect
+}
+
+fn shift_or_tint_for(setting: Setting, is_tint: Bool) -> Change? {
+  match setting {
+    :color(ink, rgb) if is_tint => :tint(ink, rgb, 7)
+    :scroll_x(view, offset) if not is_tint => :shift_x(view, offset)
+    :scroll_y(view, offset) if not is_tint => :shift_y(view, offset)
+    else => none
+  }
+}
+
+fn changes_at(layers: [Layer], x: Int, y: Int) -> List<Change> {
+  layers.filter(layer => layer.area.has(x, y)).map(layer => layer.change)
+}
+
+test "each value that's held at a pixel shifts or tints it once, in its first place" (
+  seed: u32,
+  is_tint: Bool,
+) {
+  effect = overlapping(seed)
+  made = if is_tint { effect.as_tints(7) } else { effect.as_shifts() }
+  expect made.holds == effect.holds.filter(hold => shift_or_tint_for(hold.setting, is_tint) is none)
+  expect made.layers.last_items(effect.layers.size) == effect.layers
+
+  // These pixels are on both sides of every edge.
+  var has_repeats = false
+  for x in [0, 1, 2, 62, 63, 64, 199, 200, 318, 319] {
+    for y in [0, 1, 2, 99, 100, 238, 239] {
+      var wanted = List<Change>()
+      for hold in effect.holds.filter(each => each.area.has(x, y)) {
+        change = shift_or_tint_for(hold.setting, is_tint) else continue
+        if wanted.has(change) { has_repeats = true } else { wanted.push(change) }
+      }
+
+      expect changes_at(made.layers, x, y) == wanted + changes_at(effect.layers, x, y)
+    }
+  }
+
+  // With no such overlap, each hold makes one layer that has its very area.
+  whole = effect.holds.filter_map(hold => {
+    Layer { change: try shift_or_tint_for(hold.setting, is_tint), area: hold.area }
+  })
+
+  if not has_repeats { expect made.layers == whole + effect.layers }
+}
+
+test "each hold becomes one cover, however the holds overlap" (seed: u32) {
+  effect = overlapping(seed)
+  covers = effect.holds.map(hold => Layer { change: :cover(hold.setting), area: hold.area })
+  expect effect.as_covers() == Effect { name: effect.name, layers: covers + effect.layers }
 }
