@@ -19,6 +19,7 @@ None.
 9. No bank, whatever its bytes, can crash or hang the loading.
 10. Every woven list can be saved in a bank of four bytes for each instruction, and loads as the same
     list.
+11. Turning holds into shifts or tints applies each of their values just once at a pixel.
 
 ## Other rules
 - The console is the one that README.md describes. There's no real one to match.
@@ -41,8 +42,9 @@ None.
   changes nothing.
 - The part of an area that's off the screen asks for nothing, and nor does an area whose sides are
   the wrong way round. That goes for holds and layers alike.
-- Each hold that's turned into a layer makes a layer of its own. So where two that agree overlap, the
-  shifts or tints that they become apply twice.
+- A hold that's turned into a layer makes one layer with the same area. But as shifts or tints, one
+  that overlaps an earlier hold with the same setting makes a layer for each rectangle of what's left
+  of it on the screen, and none if nothing is left. An overlap that's off the screen doesn't count.
 - A fade tints an ink once, however often it's listed.
 - A saved list has no header, in a bank or not.
 - The wait that ends a woven list, where it needs one, is for line 239, slot 99.

@@ -94,7 +94,9 @@ with all its layers, and the others apply to what's left.
 
 Any effect can be turned into layers. `as_covers()` returns it with its holds as covers, `as_shifts()`
 with its scroll holds as shifts by their values, and `as_tints(strength)` with its color holds as
-tints. The new layers keep the holds' order, and come before any that it had.
+tints. The new layers keep the holds' order, and come before any that it had. Where several of its holds
+give a register the same value at a pixel, their shift or tint applies there once, in the place of the
+first of them, so an even shape stays even. Holds with different values each apply.
 
 ## Banks
 A cartridge bank holds the list's words, as `encode` saves them, and then zero bytes up to its size,
@@ -193,7 +195,8 @@ and a side that's left out is the screen's.
   ends with one only if its last move makes color 0 black.
 - The layout of the words, and the fault and offset that `decode` or `decode_bank` reports.
 - The ready-made effects, and `as_covers`, `as_shifts` and `as_tints`. The proofs cover whatever holds
-  and layers they make, but not that those are the right ones, or that making them can't panic.
+  and layers they make, but not that those are the right ones, or that making them can't panic. That a
+  value shifts or tints a pixel just once is compared with a plain model, on many overlapping holds.
 
 A `Wave` that's out of range is refused at run time, by a panic.
 

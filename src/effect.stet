@@ -1,6 +1,8 @@
 // What a game asks for: registers that hold certain values across parts of the picture, and layers
 // that change those values.
 
+part overlap
+
 import ./bus { Pixel }
 import ./change { Change, Strength }
 import ./video { Register, Setting }
@@ -58,7 +60,8 @@ pub fn Effect.layer(edit self, change: Change, area: Area = Area {}) {
 // Returns the effect with its holds turned into covers.
 pub fn Effect.as_covers(self) -> Effect { @with_holds_as_layers(setting => Change.cover(setting)) }
 
-// Returns the effect with its scroll holds turned into shifts by their values.
+// Returns the effect with its scroll holds turned into shifts by their values. Where holds that
+// agree overlap, only the first applies.
 pub fn Effect.as_shifts(self) -> Effect {
   @with_holds_as_layers(setting => match setting {
     :scroll_x(view, offset) => Change.shift_x(view, offset)
@@ -67,7 +70,8 @@ pub fn Effect.as_shifts(self) -> Effect {
   })
 }
 
-// Returns the effect with its color holds turned into tints toward their colors.
+// Returns the effect with its color holds turned into tints toward their colors. Where holds that
+// agree overlap, only the first applies.
 pub fn Effect.as_tints(self, strength: Strength) -> Effect {
   @with_holds_as_layers(setting => {
     if setting is :color(ink, rgb) { Change.tint(ink, rgb, strength) } else { none }
@@ -76,12 +80,21 @@ pub fn Effect.as_tints(self, strength: Strength) -> Effect {
 
 // The holds were beneath the effect's own layers, so the new layers go there too.
 fn Effect.with_holds_as_layers(self, change_for: fn(Setting) -> Change?) -> Effect {
+  // Shifts and tints add up, where the holds didn't. Covers are left whole, so the last one shows.
+  trimmed =
+    trim_repeats(@holds, setting => change_for(setting) is some(change) and change is not :cover(_))
+
   var effect = Effect { name: @name }
-  for hold in @holds {
-    if change_for(hold.setting) is some(change) {
-      effect.layer(change, hold.area)
-    } else {
+  for index, hold in @holds {
+    change = change_for(hold.setting) else {
       effect.holds.push(hold)
+      continue
+    }
+
+    if trimmed.get(index) is some(parts) {
+      for area in parts { effect.layer(change, area) }
+    } else {
+      effect.layer(change, hold.area)
     }
   }
 

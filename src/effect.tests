@@ -127,3 +127,28 @@ test "each hold becomes one cover, however the holds overlap" (seed: u32) {
   covers = effect.holds.map(hold => Layer { change: :cover(hold.setting), area: hold.area })
   expect effect.as_covers() == Effect { name: effect.name, layers: covers + effect.layers }
 }
+
+test "an empty hold between two that overlap doesn't hide that they do" {
+  empty = each(Area { left: 320, right: 0 }, Area { top: 240, bottom: 0 })
+  holds = [Area {}, empty, Area {}].map(area => Hold { setting: :color(0, 5), area })
+  expect changes_at(Effect { name: "twice", holds }.as_tints(7).layers, 0, 0) == [:tint(0, 5, 7)]
+}
+
+test "a hold for every pixel, in any order, makes a layer for every pixel" {
+  var holds = List.filled_by(320 * 240, pixel => {
+    area = Area {
+      left: pixel % 320,
+      right: pixel % 320 + 1,
+      top: pixel / 320,
+      bottom: pixel / 320 + 1,
+    }
+
+    Hold { setting: :color(0, u32(pixel % 3)), area }
+  })
+
+  var rng = random.new(1)
+  if each(true, false) { rng.shuffle(edit holds) }
+  tints = holds.map(hold => Layer { change: :tint(0, hold.setting.value(), 7), area: hold.area })
+  expect Effect { name: "once", holds }.as_tints(7).layers == tints
+  expect Effect { name: "twice", holds: holds + holds }.as_tints(7).layers == tints
+}
