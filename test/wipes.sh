@@ -1,0 +1,10 @@
+#!/bin/sh
+# Weaves stacks of misfits, and gives each ten seconds of processor time.
+set -e
+folder=$(mktemp -d)
+trap 'rm -rf "$folder"' EXIT
+
+stet build bench/wipes.stet -o "$folder/wipes"
+for scene in wipe refused mirror wipe-on-tiles shaft-on-tiles shakes shakes-on-tiles; do
+  (ulimit -t 10; "$folder/wipes" "$scene") || { echo "$scene was wrong, or too slow"; exit 1; }
+done
