@@ -1,6 +1,8 @@
-// Weaves one stack of misfits, which is chosen by its name, checks the answer and prints the time.
+// Weaves one stack of misfits, and prints the time. A name chooses a scene whose answer is known
+// and checked, and a number draws one.
 
 import beamfx { Area, Beam, Effect, Ink, Misfit, Registers, Sheet }
+import random
 import beamfx/effects
 
 const white = Registers { colors: [0xffffff; 16] }
@@ -60,6 +62,70 @@ fn check_refused(steps: [Effect]) {
   panic("it was accepted")
 }
 
+// Which way a stack grows.
+type Shape = rightward | leftward | downward | upward | outward | from_corner | sliding
+
+fn Shape.area(self, step: Int) -> Area {
+  rows = step * 3 / 4 + 1
+  match self {
+    :rightward => Area { right: step + 1 }
+    :leftward => Area { left: 319 - step }
+    :downward => Area { left: 8, bottom: rows }
+    :upward => Area { top: 240 - rows }
+    :outward => Area {
+      left: 159 - step / 2,
+      right: 161 + step / 2,
+      top: 119 - rows / 2,
+      bottom: 121 + rows / 2,
+    }
+    :from_corner => Area { left: 319 - step, top: 240 - rows }
+    :sliding => Area { left: step - 100, right: step + 1 }
+  }
+}
+
+// Seeds that follow one another go through every shape, and every kind of step.
+fn drawn_stack(seed: Size) -> List<Effect> {
+  var rng = random.new(seed)
+  shape = Shape.all[seed % Shape.all.size]
+  inks = List.filled_by(rng.between(12, 16), ink => Ink(ink))
+  (color, strength) = (u32(rng.below(1 << 24)), u8(1 << rng.below(7)))
+  var steps = List.filled_by(rng.between(280, 319), i => {
+    area = shape.area(i)
+    holds = Effect {
+      name: "step",
+      holds: inks.map(ink => beamfx.Hold { setting: :color(ink, color), area }),
+    }
+
+    match seed % 5 {
+      0 | 1 => effects.fade("step", inks, area, color, strength)
+      2 => effects.shake("step", area, rng.between(1, 9), rng.between(-9, 9))
+      3 => holds.as_covers()
+      else => holds
+    }
+  })
+
+  // A lid hides the lines where each step is stuck at first, so that it's stuck further down.
+  if rng.chance(0.4) {
+    lid = Area { bottom: rng.between(1, 230) }
+    steps.push(Effect {
+      name: "lid",
+      layers: List.filled_by(21, register => beamfx.Layer {
+        change: :cover(white.get(register)),
+        area: lid,
+      }),
+    })
+  }
+
+  if rng.chance(0.2) { rng.shuffle(edit steps) }
+  steps
+}
+
+fn weave_drawn(seed: Size) {
+  artwork = tiles()
+  sheet: read Sheet? = if seed % 2 == 0 { artwork } else { none }
+  _ = beamfx.weave_what_fits(drawn_stack(seed), white, sheet)
+}
+
 fn main() {
   [argument] = Env.args() else panic("name a scene")
   name = argument.utf8_lossy()
@@ -76,7 +142,7 @@ fn main() {
     "shaft-on-tiles" => check_every_eighth_is_kept(shaft, 9665)
     "shakes" => _ = check_last_is_kept(shakes, Registers {}, none)
     "shakes-on-tiles" => _ = check_last_is_kept(shakes, Registers {}, tiles())
-    else => panic("no scene has that name")
+    else => weave_drawn(name.to_int() else panic("no scene has that name"))
   }
 
   Console.print("{name}: {Clock.monotonic() - start}")

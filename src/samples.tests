@@ -117,6 +117,32 @@ pub fn pieces(edit rng: Rng) -> List<Effect> {
   effects
 }
 
+// Makes a stack of effects whose sides creep along a few lines, so that each lies over the edges of
+// those before it. A few have other areas, and may hide some of those lines or clash there.
+pub fn stack(edit rng: Rng) -> List<Effect> {
+  settings = List.filled_by([1, 2, 16][rng.below(3)], _ => any_setting(edit rng))
+  top = [0, 50, 236][rng.below(3)]
+  var area = Area {
+    left: 8 * rng.below(2),
+    right: rng.between(90, 104),
+    top,
+    bottom: top + rng.between(1, 4),
+  }
+
+  List.filled_by(rng.between(4, 16), i => {
+    area.right += rng.below(4)
+    if rng.chance(0.1) { area.bottom += 1 }
+    own = if rng.chance(0.8) { area } else { Area { top, bottom: top + rng.between(1, 4) } }
+    var step = Effect { name: "step {i}" }
+    is_held = rng.chance(0.25)
+    for setting in settings {
+      if is_held { step.hold(setting, own) } else { step.layer(any_change(edit rng, setting), own) }
+    }
+
+    if rng.chance(0.05) { any_effect(edit rng, "stranger {i}") } else { step }
+  })
+}
+
 fn small_effect(edit rng: Rng, name: Str) -> Effect {
   var effect = Effect { name }
   top = rng.below(240)

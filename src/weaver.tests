@@ -169,6 +169,50 @@ test "a scene in pieces agrees with the plain builder" {
   _ = check_scene(each(scene, scene.layered(seed)))
 }
 
+fn stacked_scene(seed: u32, is_sheet_known: Bool) -> Scene {
+  var rng = random.new(seed)
+  Scene { ..small_scene(seed, is_sheet_known), effects: samples.stack(edit rng) }
+}
+
+// Tries every run of effects on the whole screen, each with a plan that's made afresh.
+fn misfits_after_every_run(scene: Scene) -> List<Misfit> {
+  Scene { effects, base, sheet } = scene
+  var kept = List<Size>(), misfits = List<Misfit>(), index = 0
+  while index < effects.size {
+    var run = kept.map(i => effects[i]), alone: Obstacle? = none, end = index
+    for last in index..effects.size {
+      run.push(effects[last])
+      _ = Plan.blank().extended(run, base, sheet) catch obstacle {
+        if last == index { alone = obstacle }
+        continue
+      }
+
+      end = last + 1
+      break
+    }
+
+    if end == index and alone is some(obstacle) {
+      misfits.push(obstacle.explain(effects, index, kept))
+    }
+
+    for i in index..end { kept.push(i) }
+    index = max(end, index + 1)
+  }
+
+  misfits
+}
+
+test "a stack has the misfits that trying every run gives" (seed: u32, is_sheet_known: Bool) {
+  scene = stacked_scene(seed, is_sheet_known)
+  expect weave_what_fits(scene.effects, scene.base, scene.sheet).misfits
+    == misfits_after_every_run(scene)
+}
+
+test "a stack agrees with the plain builder" {
+  set_time_limit(120s)
+  _ = check_scene(stacked_scene(each(1, 2, 3), each(true, false)))
+}
+
 test "the layered scenes have misfits of every kind, and effects that a lid saves" {
   var reasons = List<Reason>(), saved = 0
   for seed in 0..40 {
