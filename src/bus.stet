@@ -44,6 +44,16 @@ pub type TurnCount = Int where 0 <= it <= turn_count
 pub type Pixel = Int where 0 <= it < pixel_count
 pub type Edge = Int where 0 <= it <= pixel_count
 
+// A line of the picture.
+pub type Row = Int where 0 <= it < height
+
+// The whole lines `top..bottom` of the picture.
+pub data Rows { top: Row, bottom: Int } where top < bottom <= height
+
+pub fn Rows.start(self) -> Pixel { @top * width }
+pub fn Rows.end(self) -> Edge { @bottom * width }
+pub spec fn Rows.has(self, pixel: Pixel) -> Bool { @start() <= pixel < @end() }
+
 // Whether a memory fetch takes this slot, so that the processor can't use it.
 pub fn Position.is_fetch(self) -> Bool {
   @slot < first_free_slot or (@line >= 0 and @slot >= first_visible_slot and @slot % 2 == 1)

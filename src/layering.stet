@@ -31,7 +31,7 @@ internal fn Track.under(self, layers: [Layer], base: Setting) -> Track {
   claim result.is_for(base.register())
   claim result.is_layered(self, layers, base)
 
-  by_line = layers_by_line(layers, base.register())
+  by_line = ByLine(layers, base.register())
   var layered = Track(), walk = Walk(self, base)
   loop {
     decreases bus.pixel_count - walk.covered
@@ -44,39 +44,138 @@ internal fn Track.under(self, layers: [Layer], base: Setting) -> Track {
       invariant beneath.start <= start <= beneath.end
       invariant layered.is_layered_to(start, self, layers, base)
 
-      span = first_span_under(by_line[start / bus.width], Span { ..beneath, start })
+      if by_line.is_worth_copying(beneath, start) {
+        layered.copy_line_above(start / bus.width)
+        start += bus.width
+        continue
+      }
+
+      span = by_line.first_span_over(Span { ..beneath, start })
       layered.append(span) catch _ { panic("each span starts where the last one ended") }
       start = span.end
     }
   }
 }
 
-// Lists a register's layers for each line that they reach, so that a span needn't look at the rest.
-fn layers_by_line(layers: [Layer], register: Register) -> List<List<Layer>> {
-  claim are_by_line(result, layers, register)
+// A register's layers for each line that they reach, so that a span needn't look at the rest. The
+// lines begin at `top`, and no layer reaches those above or below them.
+type ByLine { top: Int, lines: List<List<Layer>> } where 0 <= top <= bus.height - lines.size
+  claim every i, line in @lines { are_on_line(line, @top + i) }
 
-  var by_line = List.filled(bus.height, List<Layer>())
+fn ByLine.new(layers: [Layer], register: Register) -> ByLine {
+  claim result.describes(layers, register)
+
+  var top = bus.height, bottom = 0
+  for done, layer in layers {
+    invariant 0 <= top <= bus.height and 0 <= bottom <= bus.height
+    invariant every earlier in layers[..done] {
+      if earlier.change.register() == register and earlier.area.on_screen() is some(area) {
+        top <= area.top and area.bottom <= bottom
+      }
+    }
+
+    if layer.change.register() != register { continue }
+    area = layer.area.on_screen() else continue
+    (top, bottom) = (min(top, area.top), max(bottom, area.bottom))
+  }
+
+  var lines = List.filled(max(bottom - top, 0), List<Layer>())
   for layer in layers {
     if layer.change.register() != register { continue }
     area = layer.area.on_screen() else continue
-    for y in area.top..area.bottom { by_line[y].push(layer) }
+    for y in area.top..area.bottom { lines[y - top].push(layer) }
   }
 
-  by_line
+  ByLine { top, lines }
 }
 
-// Each line's layers reach that line, and do there all that the whole list does to the register.
-spec fn are_by_line(by_line: [List<Layer>], layers: [Layer], register: Register) -> Bool {
-  by_line.size == bus.height
-    and (every y in 0..bus.height { are_on_line(by_line[y], y) })
-    and every pixel: Pixel {
-      every beneath: Setting {
-        if beneath.register() == register {
-          after_layers(by_line[pixel / bus.width], beneath, pixel)
-            == after_layers(layers, beneath, pixel)
-        }
+// Each line's layers do there all that the whole list does to the register.
+spec fn ByLine.describes(self, layers: [Layer], register: Register) -> Bool {
+  every pixel: Pixel {
+    every beneath: Setting {
+      if beneath.register() == register {
+        @applied_to(beneath, pixel) == after_layers(layers, beneath, pixel)
       }
     }
+  }
+}
+
+spec fn ByLine.applied_to(self, beneath: Setting, pixel: Pixel) -> Setting {
+  line = @lines.get(pixel / bus.width - @top) else return beneath
+  after_layers(line, beneath, pixel)
+}
+
+// Applies the layers to the start of a span, for as long as that gives one value.
+fn ByLine.first_span_over(self, beneath: Span) -> Span {
+  claim result.start == beneath.start and result.end <= beneath.end
+  claim every pixel in result.start..result.end {
+    result.setting == @applied_to(beneath.setting, pixel)
+  }
+
+  y = beneath.start / bus.width
+  if y < @top {
+    return Span { ..beneath, end: min(beneath.end, @top * bus.width) }
+  }
+
+  first_span_under(@lines.get(y - @top) else return beneath, beneath)
+}
+
+// A line with fewer layers than this is as quick to work out as to copy.
+const many_layers = 8
+
+// Whether a line begins here that has many layers, and the same ones over the same span as the line
+// above. Working it out would apply each of them again for every side that the others have.
+fn ByLine.is_worth_copying(self, beneath: Span, start: Pixel) -> Bool {
+  claim if result {
+    start % bus.width == 0
+      and beneath.start <= start - bus.width
+      and start + bus.width <= beneath.end
+      and every pixel in start..start + bus.width {
+        @applied_to(beneath.setting, pixel) == @applied_to(beneath.setting, pixel - bus.width)
+      }
+  } by {
+    same_layers_make_the_same_line(self, start / bus.width, beneath.setting)
+  }
+
+  i = start / bus.width - @top
+  start % bus.width == 0
+    and 1 <= i < @lines.size
+    and @lines[i].size >= many_layers
+    and beneath.start <= start - bus.width
+    and start + bus.width <= beneath.end
+    and @lines[i] == @lines[i - 1]
+}
+
+// Adds the line `y`, with the same spans as the line above.
+fn Track.copy_line_above(edit self, y: Row) {
+  spec end = y * bus.width
+
+  proved require y > 0 and @ends_by(end)
+  claim @ends_by(end + bus.width)
+  claim every setting: Setting {
+    every pixel: Pixel {
+      covers(@spans, setting, pixel)
+        == covers(old @spans, setting, if pixel < end { pixel } else { pixel - bus.width })
+    }
+  }
+
+  line = @on(Rows { top: y - 1, bottom: y })
+  for done, span in line.spans {
+    invariant @ends_by(if done == 0 { end } else { line.spans[done - 1].end + bus.width })
+    invariant every setting: Setting {
+      every pixel: Pixel {
+        covers(@spans, setting, pixel)
+          == if pixel < end {
+            covers(old @spans, setting, pixel)
+          } else {
+            covers(line.spans[..done], setting, pixel - bus.width)
+          }
+      }
+    }
+
+    moved = Span { ..span, start: span.start + bus.width, end: span.end + bus.width }
+    @append(moved) catch _ { panic("the spans are in order") }
+  }
 }
 
 spec fn are_on_line(layers: [Layer], y: Int) -> Bool {

@@ -1,8 +1,8 @@
 // A track is all that's asked of one register, as spans of pixels in the order of the beam.
 
-part layering
+part layering, proofs/layering
 
-import ./bus { Edge, Pixel }
+import ./bus { Edge, Pixel, Row, Rows }
 import ./effect { Effect, Hold, Layer, after_layers, any_hold_asks, asks }
 import ./video { Register, Setting }
 
@@ -197,6 +197,31 @@ pub fn Track.includes(self, hold: Hold, start: Edge, end: Edge) -> Bool {
   }
 
   true
+}
+
+pub spec fn Track.is_part_of(self, whole: Track, rows: Rows) -> Bool {
+  every setting: Setting {
+    every pixel: Pixel {
+      covers(@spans, setting, pixel) == (rows.has(pixel) and covers(whole.spans, setting, pixel))
+    }
+  }
+}
+
+// Returns what's asked of some lines, and nothing more.
+pub fn Track.on(self, rows: Rows) -> Track {
+  claim result.is_part_of(self, rows)
+  claim every span in result.spans { rows.start() <= span.start and span.end <= rows.end() }
+
+  (start, end) = (rows.start(), rows.end())
+  first = @spans.partition_point(span => span.end <= start)
+  after = @spans.partition_point(span => span.start < end)
+  Track {
+    spans: @spans[first..after].map(span => Span {
+      ..span,
+      start: max(span.start, start),
+      end: min(span.end, end),
+    }),
+  }
 }
 
 pub spec fn Track.is_for(self, register: Register) -> Bool {

@@ -83,3 +83,24 @@ test "a layer changes only its own register, and only on the screen" {
   expect outline(Track().under(layers, :color(0, 9)))
     == [(9, 0, 76_480), (1, 76_480, 76_488), (9, 76_488, 76_800)]
 }
+
+test "a line with many layers is like the one above only if all that makes it is the same" {
+  track = Track().merged(spans_of([color_in(200, Area { top: 3, bottom: 5 })]))
+  var layers = List.filled_by(many_layers, i => {
+    Layer { change: :tint(0, 255, 40), area: Area { left: i, right: 300 + i, top: 1, bottom: 9 } }
+  })
+
+  layers.push(cover_in(1, Area { left: 50, right: 60, top: 6, bottom: 7 }))
+  layers.push(cover_in(2, Area { left: 50, right: 60, top: 7, bottom: 8 }))
+  for span in track.under(layers, :color(0, 9)).spans {
+    for pixel in span.start..min(span.end, 11 * 320) {
+      (x, y) = (pixel % 320, pixel / 320)
+      var wanted = Setting.color(0, if 3 <= y < 5 { 200 } else { 9 })
+      for layer in layers {
+        if layer.area.has(x, y) { wanted = layer.change.applied_to(wanted) }
+      }
+
+      expect span.setting == wanted
+    }
+  }
+}
