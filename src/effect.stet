@@ -3,7 +3,7 @@
 
 part overlap
 
-import ./bus { Pixel }
+import ./bus { Pixel, Rows }
 import ./change { Change, Strength }
 import ./video { Register, Setting }
 
@@ -33,10 +33,19 @@ pub fn Area.on_screen(self) -> Area? {
   if part.left < part.right and part.top < part.bottom { part } else { none }
 }
 
+// Returns the part that's on some lines, if there is any.
+internal fn Area.on(self, rows: Rows) -> Area? {
+  part = Area { ..self, top: max(@top, rows.top), bottom: min(@bottom, rows.bottom) }
+  if part.top < part.bottom { part } else { none }
+}
+
 pub data Hold { setting: Setting, area: Area }
 
 // Changes one register across an area, on top of the holds and the layers before it.
 pub data Layer { change: Change, area: Area }
+
+internal fn Hold.on(self, rows: Rows) -> Hold? { Hold { ..self, area: try @area.on(rows) } }
+internal fn Layer.on(self, rows: Rows) -> Layer? { Layer { ..self, area: try @area.on(rows) } }
 
 // An effect is shown whole or not at all.
 pub data Effect { name: Text, holds: List<Hold> = [], layers: List<Layer> = [] }

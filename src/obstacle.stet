@@ -14,9 +14,29 @@ spec fn Obstacle.is_on_screen(self) -> Bool {
 spec fn Obstacle.stops(self, effects: [Effect], base: Registers, sheet: read Sheet?) -> Bool {
   match self {
     :clash(_, _) => have_clash(effects)
-    :missed(missed, plan) => plan.effects == effects
-      and plan.is_sound(base, sheet)
-      and every list: List<Instruction> { not delivers_across(missed, list, effects, base, sheet) }
+    :missed(missed, plan) => plan.effects == effects and plan.is_stuck(missed, base, sheet)
+  }
+}
+
+spec fn Plan.is_stuck(self, missed: Missed, base: Registers, sheet: read Sheet?) -> Bool {
+  @is_sound(base, sheet)
+    and every list: List<Instruction> { not delivers_across(missed, list, @effects, base, sheet) }
+}
+
+spec fn Plan.is_overloaded(self, missed: Missed) -> Bool {
+  @dependence is not none and schedule.overload(joined(@jobs), missed.start, missed.deadline)
+}
+
+// The first effects don't fit alone, nor with any run of the others that's shorter than `limit`.
+spec fn none_fits(
+  first: [Effect],
+  others: [Effect],
+  limit: Int,
+  base: Registers,
+  sheet: read Sheet?,
+) -> Bool {
+  every count in 0..=others.size {
+    if count < limit { not promise.can_fit(first + others[..count], base, sheet) }
   }
 }
 
@@ -47,22 +67,20 @@ spec fn delivers_across(
   }
 }
 
-// Finds the first of some further effects that might clear the obstacle. Nothing clears a clash,
-// and an overload stays unless something new is asked of the pixels that are drawn during it.
-fn Obstacle.find_help(self, effects: [Effect]) -> Size? {
+// Finds the first of some further effects that might clear an overload. It stays unless something
+// new is asked of the pixels that are drawn during it.
+fn Plan.find_help(self, missed: Missed, effects: [Effect]) -> Size? {
   claim if result is some(found) { found < effects.size }
-  claim @is_untouched_by(effects[..result else effects.size])
+  claim @is_untouched_by(missed, effects[..result else effects.size])
 
-  :missed(missed, plan) = self else return none
   (start, end) = (bus.first_to_see(missed.start), bus.first_to_see(missed.deadline + 1))
   effects.find_where(effect => {
-    effect.holds.any(hold => not plan.held[hold.setting.register()].includes(hold, start, end))
+    effect.holds.any(hold => not @held[hold.setting.register()].includes(hold, start, end))
       or effect.layers.any(layer => layer.reaches(start, end))
   })
 }
 
-spec fn Obstacle.is_untouched_by(self, effects: [Effect]) -> Bool {
-  :missed(missed, plan) = self else return true
+spec fn Plan.is_untouched_by(self, missed: Missed, effects: [Effect]) -> Bool {
   every pixel: bus.Pixel {
     if missed.start <= bus.turns_seen_by(pixel) <= missed.deadline {
       (every each in effects {
@@ -70,7 +88,7 @@ spec fn Obstacle.is_untouched_by(self, effects: [Effect]) -> Bool {
       })
         and every setting: Setting {
           if effect.asks(effects, setting, pixel) {
-            track.covers(plan.held[setting.register()].spans, setting, pixel)
+            track.covers(@held[setting.register()].spans, setting, pixel)
           }
         }
     }

@@ -107,6 +107,9 @@ pub fn book(take jobs: List<Job>) -> List<Booking> fails Missed {
   }
 
   claim if fails Missed { start, deadline } { overload(old jobs, start, deadline) }
+  claim if fails Missed { start, deadline } {
+    (old jobs).any(job => job.opens == start) and (old jobs).any(job => job.closes == deadline)
+  }
 
   jobs.sort_by_int(job => job.opens)
   proof unopened_jobs_can_wait(jobs, 0, 0)
@@ -175,7 +178,7 @@ fn start_of_overload(jobs: [Job], deadline: TurnCount) -> TurnCount {
   }
 
   proved require not have_room(jobs, deadline)
-  claim overload(jobs, result, deadline)
+  claim overload(jobs, result, deadline) and jobs.any(job => job.opens == result)
 
   var due = 0
   for i, job in reverse jobs {

@@ -207,6 +207,14 @@ pub spec fn Track.is_part_of(self, whole: Track, rows: Rows) -> Bool {
   }
 }
 
+pub proof fn part_has_same_settings(part: Track, whole: Track, rows: Rows, base: Setting) {
+  require part.is_part_of(whole, rows)
+  claim every pixel: Pixel {
+    part.setting_at(base, pixel)
+      == if rows.has(pixel) { whole.setting_at(base, pixel) } else { base }
+  }
+}
+
 // Returns what's asked of some lines, and nothing more.
 pub fn Track.on(self, rows: Rows) -> Track {
   claim result.is_part_of(self, rows)

@@ -1,9 +1,9 @@
 // The builder, which decides which effects fit and weaves those into one list.
 
-part obstacle, proofs/weaver
+part obstacle, strip, proofs/weaver, proofs/strip
 
 import ./bank
-import ./bus
+import ./bus { Row, Rows }
 import ./dependence { Dependence }
 import ./effect { Effect, Layer, after_layers, layers_of }
 import ./instructions { Instruction }
@@ -80,7 +80,7 @@ pub fn weave_what_fits(effects: [Effect], base: Registers, sheet: read Sheet?) -
   }
 
   var plan = Plan.blank(), kept = List<Size>(), misfits = List<Misfit>()
-  var index = 0, batch_size = effects.size
+  var index = 0, batch_size = effects.size, hint: Row = 0
   while index < effects.size {
     decreases effects.size - index
     invariant 0 <= index <= effects.size and are_named(misfits, effects[..index])
@@ -89,7 +89,13 @@ pub fn weave_what_fits(effects: [Effect], base: Registers, sheet: read Sheet?) -
     invariant every misfit in misfits { had_to_go(misfit.index, effects, misfits, base, sheet) }
     invariant if kept.is_empty() { plan.effects.is_empty() } else { plan.is_booked() }
 
-    (longer, count) = plan.with_next_run(effects[index..], batch_size, base, sheet) catch obstacle {
+    (longer, count) = plan.with_next_run(
+      effects[index..],
+      batch_size,
+      edit hint,
+      base,
+      sheet,
+    ) catch obstacle {
       misfit = obstacle.explain(effects, index, kept)
       prove every i in 0..index + 1 {
         accepted(effects[..i], misfits + [misfit]) == accepted(effects[..i], misfits)
@@ -195,6 +201,7 @@ fn Plan.with_next_run(
   self,
   effects: [Effect],
   batch_size: Int,
+  edit hint: Row,
   base: Registers,
   sheet: read Sheet?,
 ) -> (Plan, Size) fails Obstacle {
@@ -217,7 +224,7 @@ fn Plan.with_next_run(
 
     plan = @extended(effects[..count], base, sheet) catch obstacle {
       if count == 1 {
-        return @with_longer_run(effects, obstacle, base, sheet) else fail obstacle
+        return @with_longer_run(effects, obstacle, edit hint, base, sheet) else fail obstacle
       }
 
       count /= 2
@@ -229,11 +236,12 @@ fn Plan.with_next_run(
 }
 
 // An effect that doesn't fit alone may fit with the next ones, as when they hide its edge. Only the
-// runs that might clear the last obstacle are tried.
+// runs that a strip can't rule out are tried.
 fn Plan.with_longer_run(
   self,
   effects: [Effect],
   alone: Obstacle,
+  edit hint: Row,
   base: Registers,
   sheet: read Sheet?,
 ) -> (Plan, Size)? {
@@ -257,27 +265,20 @@ fn Plan.with_longer_run(
       and obstacle.stops(@effects + effects[..count], base, sheet)
       and every end in 1..count { not promise.can_fit(@effects + effects[..end], base, sheet) }
 
-    help = obstacle.find_help(effects[count..])
-    spec skipped = help else effects.size - count
-    prove every end in count..=count + skipped {
-      not promise.can_fit(@effects + effects[..end], base, sheet)
-    } by {
-      obstacle_stays(
-        obstacle,
-        @effects + effects[..count],
-        effects[count..][..skipped],
-        end - count,
-        base,
-        sheet,
-      )
+    spec run = @effects + effects[..count]
+    prove every end in count..=effects.size {
+      @effects + effects[..end] == run + effects[count..][..end - count]
     }
 
-    // While the same stretch stays overloaded, it's kept as the obstacle. Moving on to one that the
-    // help brought with it could lead through all the effects, and again for the next misfit.
-    :missed(suspect, unbooked) = obstacle else return none
+    // Nothing clears a clash.
+    :missed(missed, unbooked) = obstacle else {
+      proof clash_stays(run, effects[count..], base, sheet)
+      return none
+    }
+
     tried = count
-    count += 1 + try help
-    plan = unbooked.extended(effects[tried..count], base, sheet, suspect) catch next {
+    count += try unbooked.shortest_hopeful_run(missed, effects[count..], edit hint, base, sheet)
+    plan = unbooked.extended(effects[tried..count], base, sheet) catch next {
       obstacle = next
       continue
     }
@@ -286,20 +287,35 @@ fn Plan.with_longer_run(
   }
 }
 
-// Where several stretches are overloaded, it fails with `suspect` if that's one, or else the first.
-fn Plan.extended(
-  self,
-  effects: [Effect],
-  base: Registers,
-  sheet: read Sheet?,
-  suspect: Missed? = none,
-) -> Plan fails Obstacle {
+// Where several stretches are overloaded, it fails with the first.
+fn Plan.extended(self, effects: [Effect], base: Registers, sheet: read Sheet?) -> Plan
+    fails Obstacle {
   proved require @is_sound(base, sheet)
   claim if succeeds { result.effects == @effects + effects and result.is_booked() }
 
   claim if succeeds { result.is_sound(base, sheet) }
   claim if fails obstacle { obstacle.stops(@effects + effects, base, sheet) }
   claim if fails obstacle { obstacle.is_on_screen() }
+
+  unbooked = @with_jobs_for(effects, base, sheet)
+  bookings = book_all(unbooked.jobs) catch missed {
+    proof overload_stops_every_list(unbooked, missed, base, sheet)
+    fail :missed(missed, unbooked)
+  }
+
+  Plan { ..unbooked, bookings }
+}
+
+// Extends the plan as far as its jobs, but doesn't book them.
+fn Plan.with_jobs_for(self, effects: [Effect], base: Registers, sheet: read Sheet?) -> Plan
+    fails Obstacle {
+  proved require @is_sound(base, sheet)
+  claim if succeeds {
+    result.effects == @effects + effects and result.dependence is not none
+  }
+
+  claim if succeeds { result.is_sound(base, sheet) }
+  claim if fails obstacle { obstacle is :clash(_, _) and have_clash(@effects + effects) }
 
   added = track.spans_by_register(effects)
   new_layers = effects.flat_map(effect => effect.layers)
@@ -340,7 +356,7 @@ fn Plan.extended(
       and dependence.are_needed(jobs[register], tracks[register], base.get(register))
   }
 
-  unbooked = Plan {
+  Plan {
     held,
     layers,
     tracks,
@@ -349,21 +365,6 @@ fn Plan.extended(
     bookings: [],
     effects: proof_only(@effects + effects),
   }
-
-  prove unbooked.is_sound(base, sheet)
-  bookings = book_all(unbooked.jobs, suspect) catch missed {
-    prove every list: List<Instruction> {
-      if delivers_across(missed, list, @effects + effects, base, sheet) {
-        are_all_done_by(unbooked.jobs, list, missed)
-      }
-    } by {
-      any_right_list_does_the_jobs(missed, list, unbooked, base, sheet)
-    }
-
-    fail :missed(missed, unbooked)
-  }
-
-  Plan { ..unbooked, bookings }
 }
 
 fn Plan.with_layers_on_top(
@@ -404,7 +405,7 @@ fn any_changes(layers: [Layer], register: Register) -> Bool {
 }
 
 // Books the jobs of all the registers together.
-fn book_all(jobs: [Frozen<List<Job>>], suspect: Missed?) -> List<Booking> fails Missed {
+fn book_all(jobs: [Frozen<List<Job>>]) -> List<Booking> fails Missed {
   proved require every register, some_jobs in jobs {
     every job in some_jobs { job.setting.register() == register }
   }
@@ -415,7 +416,7 @@ fn book_all(jobs: [Frozen<List<Job>>], suspect: Missed?) -> List<Booking> fails 
   }
 
   claim if fails missed {
-    every list: List<Instruction> { not are_all_done_by(jobs, list, missed) }
+    schedule.overload(joined(jobs), missed.start, missed.deadline)
   }
 
   claim if fails missed {
@@ -438,18 +439,6 @@ fn book_all(jobs: [Frozen<List<Job>>], suspect: Missed?) -> List<Booking> fails 
     all_jobs.extend(some_jobs)
   }
 
-  prove every list: List<Instruction> {
-    every missed: Missed {
-      if are_all_done_by(jobs, list, missed) {
-        not schedule.overload(all_jobs, missed.start, missed.deadline)
-      }
-    }
-  } by {
-    jobs_take_writes(jobs, list, missed)
-    processor.a_turn_has_one_write(list, jobs.size, missed.start, missed.deadline)
-  }
-
-  if suspect is some(missed) and missed.applies_to(all_jobs) { fail missed }
   schedule.book(all_jobs)
 }
 

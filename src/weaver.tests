@@ -228,8 +228,13 @@ test "the layered scenes have misfits of every kind, and effects that a lid save
   expect saved > 0
 }
 
-fn obstacle_to(effects: [Effect], suspect: Missed? = none) -> Obstacle {
-  _ = Plan.blank().extended(effects, Registers {}, none, suspect) catch obstacle { return obstacle }
+// The stretch that some effects overload, and their plan.
+fn stuck_with(effects: [Effect]) -> (Missed, Plan) {
+  _ = Plan.blank().extended(effects, Registers {}, none) catch obstacle {
+    :missed(missed, plan) = obstacle else panic("they clash")
+    return (missed, plan)
+  }
+
   panic("they fit")
 }
 
@@ -248,26 +253,33 @@ test "a misfit is tried again only with an effect that asks for something new wh
   ]
 
   help = tinting(Area { left: 96, right: 100 })
-  expect obstacle_to([pane]).find_help(no_help) is none
-  expect obstacle_to([pane]).find_help(no_help + [help]) == no_help.size
-  expect obstacle_to([pane, tinting(Area {}, 2)]).find_help([help]) is none
+  (missed, plan) = stuck_with([pane])
+  expect plan.find_help(missed, no_help) is none
+  expect plan.find_help(missed, no_help + [help]) == no_help.size
 }
 
 fn covering(area: Area) -> Effect { tinting(area).as_covers() }
 
 test "a misfit is tried again only with a layer that reaches where it's stuck" {
-  obstacle = obstacle_to([covering(Area { left: 100, right: 200, top: 30 })])
+  (missed, plan) = stuck_with([covering(Area { left: 100, right: 200, top: 30 })])
   elsewhere = [Area { right: 96 }, Area { left: 104 }, Area { bottom: 30 }, Area { top: 31 }]
-  expect obstacle.find_help(elsewhere.map(covering)) is none
-  expect obstacle.find_help([covering(each(Area { right: 97 }, Area { left: 103 }))]) == 0
+  expect plan.find_help(missed, elsewhere.map(covering)) is none
+  expect plan.find_help(missed, [covering(each(Area { right: 97 }, Area { left: 103 }))]) == 0
 }
 
 test "a stretch that's still overloaded stays the obstacle, though an earlier one is too" {
-  (low, high) = (tinting(Area { left: 100, top: 30 }), tinting(Area { left: 100, bottom: 5 }))
-  :missed(suspect, _) = obstacle_to([low]) else panic("it doesn't clash")
-  expect obstacle_to([low, high]) is :missed(first, _) and first.deadline < suspect.deadline
-  expect obstacle_to([low, high], suspect) is :missed(same, _) and same == suspect
-  expect obstacle_to([high], suspect) is :missed(other, _) and other != suspect
+  (late, early) = (tinting(Area { left: 100 }), tinting(Area { left: 3, right: 16 }))
+  (suspect, _) = stuck_with([late])
+  expect overload_on_top_line([late, early], none) is some(first)
+    and first.deadline < suspect.deadline
+  expect overload_on_top_line([late, early], suspect) == suspect
+  expect overload_on_top_line([early], suspect) is some(other) and other != suspect
+}
+
+fn overload_on_top_line(effects: [Effect], suspect: Missed?) -> Missed? {
+  blank = Plan.blank().strip(Rows { top: 0, bottom: 1 })
+  strip = blank.extended(effects, Registers {}, none) else panic("they clash")
+  strip.find_overload(suspect)
 }
 
 test "the crowded scenes have runs of misfits, and long runs between them" {

@@ -285,58 +285,29 @@ proof fn jobs_take_writes(jobs: [Frozen<List<Job>>], list: [Instruction], missed
   }
 }
 
-// Further effects that don't touch an obstacle leave it in the way.
-proof fn obstacle_stays(
-  obstacle: Obstacle,
-  effects: [Effect],
-  more: [Effect],
-  count: Size,
+proof fn overload_stops_every_list(
+  plan: Plan,
+  missed: Missed,
   base: Registers,
   sheet: read Sheet?,
 ) {
-  spec all = effects + more[..count]
+  require plan.is_sound(base, sheet), plan.is_overloaded(missed)
+  claim plan.is_stuck(missed, base, sheet)
 
-  require count <= more.size, obstacle.stops(effects, base, sheet), obstacle.is_untouched_by(more)
-
-  claim not promise.can_fit(all, base, sheet)
-
-  if obstacle is :missed(missed, _) and promise.all_agree(all, base) {
-    prove every pixel: bus.Pixel {
-      if missed.start <= bus.turns_seen_by(pixel) <= missed.deadline {
-        promise.requested(all, base, pixel) == promise.requested(effects, base, pixel)
-      }
-    } by {
-      untouched_pixel_stays(effects, more[..count], base, pixel)
+  prove every list: List<Instruction> {
+    if delivers_across(missed, list, plan.effects, base, sheet) {
+      not schedule.overload(joined(plan.jobs), missed.start, missed.deadline)
     }
+  } by {
+    any_right_list_does_the_jobs(missed, list, plan, base, sheet)
+    jobs_take_writes(plan.jobs, list, missed)
+    processor.a_turn_has_one_write(list, plan.jobs.size, missed.start, missed.deadline)
   }
 }
 
-proof fn untouched_pixel_stays(
-  effects: [Effect],
-  more: [Effect],
-  base: Registers,
-  pixel: bus.Pixel,
-) {
-  spec all = effects + more
-  spec first = promise.requested(all, base, pixel)
-  spec second = promise.requested(effects, base, pixel)
-
-  require promise.all_agree(all, base)
-  require every setting: Setting {
-    effect.asks(all, setting, pixel) == effect.asks(effects, setting, pixel)
-  }
-
-  require every each in more {
-    every layer in each.layers { not layer.is_over(pixel) }
-  }
-
-  claim first == second
-
-  prove every register: Register { first.get(register) == second.get(register) } by {
-    beneath = promise.beneath_layers(effects, base, pixel).get(register)
-    effect.layers_apply_in_turn(layers_of(effects), layers_of(more), beneath, pixel)
-    effect.layers_stay_in_place(layers_of(more), second.get(register), pixel)
-  }
+proof fn clash_stays(effects: [Effect], more: [Effect], base: Registers, sheet: read Sheet?) {
+  require have_clash(effects)
+  claim none_fits(effects, more, more.size + 1, base, sheet)
 }
 
 // With no effects, a list can just set every register in the blank lines.

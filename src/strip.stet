@@ -1,0 +1,251 @@
+// Rules out runs of effects by looking at a line or two, which costs far less than a whole try.
+//
+// In a stack of misfits, each is tried with every run of those that follow it. Most of these runs
+// are stuck on the same line as the last, so only that line has to be kept up to date.
+
+part of weaver
+
+// A plan that has what some effects ask of a few lines, and the base elsewhere. It's never booked.
+type Strip {
+  rows: Rows,
+  plan: Plan,
+  effects: ProofOnly<List<Effect>>,  // The whole effects, of which the plan has only parts.
+}
+
+spec fn Strip.is_sound(self, base: Registers, sheet: read Sheet?) -> Bool {
+  @plan.is_sound(base, sheet) and every pixel: bus.Pixel {
+    if @rows.has(pixel) { ask_the_same(@plan.effects, @effects, pixel) }
+  }
+}
+
+// The strip has too many jobs for the stretch, and all the pixels that are drawn during it.
+spec fn Strip.is_overloaded(self, missed: Missed) -> Bool {
+  @plan.is_overloaded(missed) and is_within(missed, @rows)
+}
+
+spec fn is_within(missed: Missed, rows: Rows) -> Bool {
+  every pixel: bus.Pixel {
+    if missed.start <= bus.turns_seen_by(pixel) <= missed.deadline { rows.has(pixel) }
+  }
+}
+
+// Says how many of some further effects it takes before a plan that's stuck might fit, or returns
+// none if no number of them would do. `hint` is the line to look at once the stretch has cleared.
+fn Plan.shortest_hopeful_run(
+  self,
+  stuck: Missed,
+  effects: [Effect],
+  edit hint: Row,
+  base: Registers,
+  sheet: read Sheet?,
+) -> Size? {
+  proved require @is_stuck(stuck, base, sheet)
+  claim if result is some(count) { 1 <= count <= effects.size }
+  claim none_fits(@effects, effects, result else effects.size + 1, base, sheet)
+
+  proof runs_without_help_stay_stuck(self, stuck, self, effects, 0, base, sheet)
+  var count = 1 + try @find_help(stuck, effects)
+
+  // A strip wouldn't show a clash on other lines, which settles a stack of rivals at once.
+  _ = merge_tracks(@held, track.spans_by_register(effects[..count])) catch _ { return count }
+
+  var strip = @strip(rows_of(stuck)), missed = stuck, tried = 0
+  proof part_stands_for_whole(strip, self, base, sheet)
+  loop {
+    decreases effects.size - count
+    invariant 0 <= tried < count <= effects.size
+    invariant strip.effects == @effects + effects[..tried] and strip.is_sound(base, sheet)
+    invariant is_within(missed, strip.rows)
+    invariant none_fits(@effects, effects, count, base, sheet)
+
+    strip = strip.extended(effects[tried..count], base, sheet) else return count
+    prove strip.effects == @effects + effects[..count]
+    if strip.find_overload(missed) is some(next) {
+      missed = next
+    } else {
+      (strip, missed) =
+        @find_stuck_strip(effects[..count], edit hint, base, sheet) else return count
+    }
+
+    proof overload_stops_every_list(strip.plan, missed, base, sheet)
+    proof runs_without_help_stay_stuck(strip.plan, missed, self, effects, count, base, sheet)
+    tried = count
+    count += 1 + try strip.plan.find_help(missed, effects[count..])
+  }
+}
+
+// Stepping by this many lines visits them all, and spreads any number of visits evenly.
+const scattering_step = 149
+
+// Looks for two lines that are overloaded once the effects are added. It begins at `hint`, and
+// moves that to where it finds some. The more effects there are, the more a whole try would cost,
+// and the longer it looks.
+fn Plan.find_stuck_strip(
+  self,
+  effects: [Effect],
+  edit hint: Row,
+  base: Registers,
+  sheet: read Sheet?,
+) -> (Strip, Missed)? {
+  proved require @is_sound(base, sheet)
+  claim if result is some((strip, missed)) {
+    strip.effects == @effects + effects
+      and strip.is_sound(base, sheet)
+      and strip.is_overloaded(missed)
+  }
+
+  for step in 0..min(effects.size - 1, bus.height) {
+    top = (hint + step * scattering_step) % bus.height
+    before = @strip(Rows { top, bottom: min(top + 2, bus.height) })
+    proof part_stands_for_whole(before, self, base, sheet)
+    strip = try before.extended(effects, base, sheet)
+    missed = strip.find_overload(none) else continue
+    hint = top
+    return (strip, missed)
+  }
+
+  none
+}
+
+// The lines that are drawn during a stretch.
+fn rows_of(missed: Missed) -> Rows {
+  claim is_within(missed, result)
+
+  top = bus.first_to_see(missed.start) / bus.width
+  Rows { top, bottom: max(bus.first_to_see(missed.deadline + 1).ceil_div(bus.width), top + 1) }
+}
+
+fn Plan.strip(self, rows: Rows) -> Strip {
+  claim result.rows == rows and result.is_part_of(self)
+
+  plan = Plan {
+    held: @held.map(whole => Frozen.of(whole.on(rows))),
+    layers: @layers.filter_map(layer => layer.on(rows)),
+    tracks: @tracks.map(whole => Frozen.of(whole.on(rows))),
+    dependence: none,
+    jobs: [],
+    bookings: [],
+    effects: proof_only(effects_on(rows, @effects)),
+  }
+
+  Strip { rows, plan, effects: proof_only(@effects) }
+}
+
+spec fn Strip.is_part_of(self, whole: Plan) -> Bool {
+  @effects == whole.effects
+    and @plan.effects == effects_on(@rows, whole.effects)
+    and @plan.layers == whole.layers.filter_map(layer => layer.on(@rows))
+    and @plan.dependence is none
+    and every register: Register {
+      @plan.held[register].is_part_of(whole.held[register], @rows)
+        and @plan.tracks[register].is_part_of(whole.tracks[register], @rows)
+    }
+}
+
+spec fn effects_on(rows: Rows, effects: [Effect]) -> [Effect] {
+  effects.map(each => Effect {
+    name: "",
+    holds: each.holds.filter_map(hold => hold.on(rows)),
+    layers: each.layers.filter_map(layer => layer.on(rows)),
+  })
+}
+
+// Returns none if the holds clash.
+fn Strip.extended(self, effects: [Effect], base: Registers, sheet: read Sheet?) -> Strip? {
+  proved require @is_sound(base, sheet)
+  claim if result is some(strip) {
+    strip.rows == @rows
+      and strip.effects == @effects + effects
+      and strip.is_sound(base, sheet)
+      and strip.plan.dependence is not none
+  }
+
+  part = [@new_part_of(effects)]
+  plan = @plan.with_jobs_for(part, base, sheet) catch _ { return none }
+  prove every pixel: bus.Pixel {
+    if @rows.has(pixel) {
+      ask_the_same(@plan.effects + part, @effects + effects, pixel)
+    }
+  } by {
+    prove layers_of(part) == part[0].layers
+    both_still_ask_the_same(@plan.effects, part, @effects, effects, pixel)
+  }
+
+  Strip { rows: @rows, plan, effects: proof_only(@effects + effects) }
+}
+
+// Gathers what the effects ask of the strip's lines. A hold makes all its register's layers apply
+// again, so those that the strip already has are left out.
+fn Strip.new_part_of(self, effects: [Effect]) -> Effect {
+  claim every pixel: bus.Pixel {
+    if @rows.has(pixel) { do_the_same(result.layers, layers_of(effects), pixel) }
+  }
+
+  claim every pixel: bus.Pixel {
+    every setting: Setting {
+      if @rows.has(pixel)
+          and not track.covers(@plan.held[setting.register()].spans, setting, pixel) {
+        effect.any_hold_asks(result.holds, setting, pixel) == effect.asks(effects, setting, pixel)
+      }
+    }
+  }
+
+  var part = Effect { name: "" }
+  for done, each in effects {
+    invariant part.layers == layers_of(effects[..done]).filter_map(layer => layer.on(@rows))
+
+    part.layers.append(each.layers.filter_map(layer => layer.on(@rows)))
+    for at, hold in each.holds {
+      invariant every pixel: bus.Pixel {
+        every setting: Setting {
+          if @rows.has(pixel)
+              and not track.covers(@plan.held[setting.register()].spans, setting, pixel) {
+            effect.any_hold_asks(part.holds, setting, pixel)
+              == (effect.asks(effects[..done], setting, pixel)
+                or effect.any_hold_asks(each.holds[..at], setting, pixel))
+          }
+        }
+      }
+
+      cut = hold.on(@rows) else continue
+      held = @plan.held[hold.setting.register()]
+      if not held.includes(hold, @rows.start(), @rows.end()) { part.holds.push(cut) }
+    }
+  }
+
+  prove every pixel: bus.Pixel {
+    every beneath: Setting {
+      if @rows.has(pixel) {
+        after_layers(part.layers, beneath, pixel)
+          == after_layers(layers_of(effects), beneath, pixel)
+      }
+    }
+  } by {
+    cut_layers_stay_on_their_rows(layers_of(effects), @rows, beneath, pixel)
+  }
+
+  part
+}
+
+// Keeps to `suspect` while that's overloaded. Moving on to a stretch that the help brought with it
+// could lead through all the effects, and again for the next misfit.
+fn Strip.find_overload(self, suspect: Missed?) -> Missed? {
+  proved require @plan.dependence is not none
+  proved require if suspect is some(missed) { is_within(missed, @rows) } else { true }
+  claim if result is some(missed) { @is_overloaded(missed) }
+
+  // The jobs that cross the strip's top or bottom may come only from cutting it out.
+  (first, last) = (bus.turns_seen_by(@rows.start()), bus.turns_seen_by(@rows.end() - 1))
+  var jobs = @plan.jobs.flat_map(some_jobs => some_jobs.value)
+  proof joined_jobs_are_flat(@plan.jobs)
+  prove jobs == joined(@plan.jobs)
+  jobs.retain(job => first <= job.opens and job.closes <= last)
+  prove every missed: Missed {
+    schedule.count_within(jobs, missed.start, missed.deadline)
+      <= schedule.count_within(joined(@plan.jobs), missed.start, missed.deadline)
+  }
+
+  if suspect is some(missed) and missed.applies_to(jobs) { return missed }
+  _ = schedule.book(jobs) catch missed { return missed }
+  none
+}
