@@ -57,33 +57,24 @@ internal fn Track.under(self, layers: [Layer], base: Setting) -> Track {
   }
 }
 
-// A register's layers for each line that they reach, so that a span needn't look at the rest. The
-// lines begin at `top`, and no layer reaches those above or below them.
-type ByLine { top: Int, lines: List<List<Layer>> } where 0 <= top <= bus.height - lines.size
-  claim every i, line in @lines { are_on_line(line, @top + i) }
+// A register's layers for each line, so that a span needn't look at the rest. No layer reaches the
+// lines above `top`, or those past the end of the list.
+type ByLine { top: Int, lines: List<List<Layer>> } where 0 <= top <= bus.height
+  claim every y, line in @lines { are_on_line(line, y) and (y >= @top or line.is_empty()) }
 
 fn ByLine.new(layers: [Layer], register: Register) -> ByLine {
   claim result.describes(layers, register)
 
-  var top = bus.height, bottom = 0
-  for done, layer in layers {
-    invariant 0 <= top <= bus.height and 0 <= bottom <= bus.height
-    invariant every earlier in layers[..done] {
-      if earlier.change.register() == register and earlier.area.on_screen() is some(area) {
-        top <= area.top and area.bottom <= bottom
-      }
-    }
-
-    if layer.change.register() != register { continue }
-    area = layer.area.on_screen() else continue
-    (top, bottom) = (min(top, area.top), max(bottom, area.bottom))
-  }
-
-  var lines = List.filled(max(bottom - top, 0), List<Layer>())
+  var top = bus.height, lines = List<List<Layer>>()
   for layer in layers {
+    invariant 0 <= top <= bus.height
+    invariant every y, line in lines { are_on_line(line, y) and (y >= top or line.is_empty()) }
+
     if layer.change.register() != register { continue }
     area = layer.area.on_screen() else continue
-    for y in area.top..area.bottom { lines[y - top].push(layer) }
+    top = min(top, area.top)
+    if lines.size < area.bottom { lines.grow_to(area.bottom, []) }
+    for y in area.top..area.bottom { lines[y].push(layer) }
   }
 
   ByLine { top, lines }
@@ -101,7 +92,7 @@ spec fn ByLine.describes(self, layers: [Layer], register: Register) -> Bool {
 }
 
 spec fn ByLine.applied_to(self, beneath: Setting, pixel: Pixel) -> Setting {
-  line = @lines.get(pixel / bus.width - @top) else return beneath
+  line = @lines.get(pixel / bus.width) else return beneath
   after_layers(line, beneath, pixel)
 }
 
@@ -117,7 +108,7 @@ fn ByLine.first_span_over(self, beneath: Span) -> Span {
     return Span { ..beneath, end: min(beneath.end, @top * bus.width) }
   }
 
-  first_span_under(@lines.get(y - @top) else return beneath, beneath)
+  first_span_under(@lines.get(y) else return beneath, beneath)
 }
 
 // A line with fewer layers than this is as quick to work out as to copy.
@@ -137,13 +128,13 @@ fn ByLine.is_worth_copying(self, beneath: Span, start: Pixel) -> Bool {
     same_layers_make_the_same_line(self, start / bus.width, beneath.setting)
   }
 
-  i = start / bus.width - @top
+  y = start / bus.width
   start % bus.width == 0
-    and 1 <= i < @lines.size
-    and @lines[i].size >= many_layers
+    and 1 <= y < @lines.size
+    and @lines[y].size >= many_layers
     and beneath.start <= start - bus.width
     and start + bus.width <= beneath.end
-    and @lines[i] == @lines[i - 1]
+    and @lines[y] == @lines[y - 1]
 }
 
 // Adds the line `y`, with the same spans as the line above.

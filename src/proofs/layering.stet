@@ -3,20 +3,18 @@
 part of track
 
 proof fn same_layers_make_the_same_line(by_line: ByLine, y: Row, beneath: Setting) {
-  spec i = y - by_line.top
-
-  claim if 1 <= i < by_line.lines.size and by_line.lines[i] == by_line.lines[i - 1] {
+  claim if 1 <= y < by_line.lines.size and by_line.lines[y] == by_line.lines[y - 1] {
     every pixel in y * bus.width..(y + 1) * bus.width {
       by_line.applied_to(beneath, pixel) == by_line.applied_to(beneath, pixel - bus.width)
     }
   }
 
-  if 1 <= i < by_line.lines.size and by_line.lines[i] == by_line.lines[i - 1] {
+  if 1 <= y < by_line.lines.size and by_line.lines[y] == by_line.lines[y - 1] {
     prove every pixel in y * bus.width..(y + 1) * bus.width {
-      after_layers(by_line.lines[i], beneath, pixel)
-        == after_layers(by_line.lines[i], beneath, pixel - bus.width)
+      after_layers(by_line.lines[y], beneath, pixel)
+        == after_layers(by_line.lines[y], beneath, pixel - bus.width)
     } by {
-      pixel_is_like_the_one_above(by_line.lines[i], beneath, pixel)
+      pixel_is_like_the_one_above(by_line.lines[y], beneath, pixel)
     }
   }
 }
