@@ -62,6 +62,17 @@ fn check_refused(steps: [Effect]) {
   panic("it was accepted")
 }
 
+// Each step hides the last, and finishes the two lines where that one was stuck first.
+fn diagonal() -> List<Effect> {
+  List.filled_by(270, i => Effect {
+    name: "diagonal",
+    layers: List.filled_by(beamfx.height * 16, n => beamfx.Layer {
+      change: :cover(:color(u8(n % 16), 0)),
+      area: Area { right: 2 * i + 1 - n / 16, top: n / 16, bottom: n / 16 + 1 },
+    }),
+  })
+}
+
 // Which way a stack grows.
 type Shape = rightward | leftward | downward | upward | outward | from_corner | sliding
 
@@ -142,6 +153,7 @@ fn main() {
     "shaft-on-tiles" => check_every_eighth_is_kept(shaft, 9665)
     "shakes" => _ = check_last_is_kept(shakes, Registers {}, none)
     "shakes-on-tiles" => _ = check_last_is_kept(shakes, Registers {}, tiles())
+    "diagonal" => check(beamfx.weave_what_fits(diagonal(), white).misfits.size == 270, "misfits")
     else => weave_drawn(name.to_int() else panic("no scene has that name"))
   }
 

@@ -78,8 +78,8 @@ fn Plan.shortest_hopeful_run(
 const scattering_step = 149
 
 // Looks for two lines that are overloaded once the effects are added. It begins at `hint`, and
-// moves that to where it finds some. The more effects there are, the more a whole try would cost,
-// and the longer it looks.
+// leaves that where it stops, since the next search is likely to be stuck in the same place. The
+// more effects there are, the more a whole try would cost, and the longer it looks.
 fn Plan.find_stuck_strip(
   self,
   effects: [Effect],
@@ -94,14 +94,12 @@ fn Plan.find_stuck_strip(
       and strip.is_overloaded(missed)
   }
 
-  for step in 0..min(effects.size - 1, bus.height) {
-    top = (hint + step * scattering_step) % bus.height
-    before = @strip(Rows { top, bottom: min(top + 2, bus.height) })
+  for _ in 0..min(effects.size, bus.height) {
+    before = @strip(Rows { top: hint, bottom: min(hint + 2, bus.height) })
     proof part_stands_for_whole(before, self, base, sheet)
     strip = try before.extended(effects, base, sheet)
-    missed = strip.find_overload(none) else continue
-    hint = top
-    return (strip, missed)
+    if strip.find_overload(none) is some(missed) { return (strip, missed) }
+    hint = (hint + scattering_step) % bus.height
   }
 
   none

@@ -5,6 +5,7 @@ folder=$(mktemp -d)
 trap 'rm -rf "$folder"' EXIT
 
 stet build bench/wipes.stet -o "$folder/wipes"
-for scene in wipe refused mirror wipe-on-tiles shaft-on-tiles shakes shakes-on-tiles $(seq 0 13); do
+named="wipe refused mirror wipe-on-tiles shaft-on-tiles shakes shakes-on-tiles diagonal"
+for scene in $named $(seq 0 13); do
   (ulimit -t 10; "$folder/wipes" "$scene") || { echo "$scene was wrong, or too slow"; exit 1; }
 done
