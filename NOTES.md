@@ -49,4 +49,3 @@ None.
 - A saved list has no header, in a bank or not.
 - The wait that ends a woven list, where it needs one, is for line 239, slot 99.
 - If a bank has several faults, the first is reported.
-- A `Wave` that's out of range is the caller's mistake.

@@ -55,6 +55,15 @@ the only place where the view or its scrolling can change, so a split screen's s
 **Put effects that need each other side by side in the list,** as with the two halves of a split
 screen. If a misfit comes between them, they may be left out too.
 
+**A ripple's `Wave` has to be in range.** Making one that isn't is the caller's mistake, and stops the
+program with a panic. NaN is out of range for all three fields.
+
+| Field | Allowed values |
+|-|-|
+| `amplitude` | From -512 to 512 pixels, including both. |
+| `length` | 1 line or more, with no upper limit. |
+| `phase` | Any finite number of whole waves, even a negative one. It's 0 if it's left out. |
+
 ## Layers
 Two holds clash if they give a register different values in one place. To put effects on top of each
 other, give them layers, which never clash. A layer makes one change across an area:
@@ -197,8 +206,6 @@ and a side that's left out is the screen's.
 - The ready-made effects, and `as_covers`, `as_shifts` and `as_tints`. The proofs cover whatever holds
   and layers they make, but not that those are the right ones, or that making them can't panic. That a
   value shifts or tints a pixel just once is compared with a plain model, on many overlapping holds.
-
-A `Wave` that's out of range is refused at run time, by a panic.
 
 ## Speed
 Measured with bench/main.stet, on one x86-64 core:

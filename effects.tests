@@ -1,3 +1,5 @@
+import sim
+import tasks
 import ./beamfx { Beam, Registers, Sheet }
 
 // Each ink's color is its own number.
@@ -44,6 +46,30 @@ test "a ripple sways a straight line" {
   water = ripple("water", 0, Area { top: 8 }, Wave { amplitude: 3.0, length: 4.0, phase: 0.25 }, 10)
   frame = frame_of([water], sheet)
   expect List.filled_by(5, i => frame[(7 + i) * 320..].find(1)) == [110, 97, 100, 103, 100]
+}
+
+test "a wave may be anywhere in the ranges that README.md gives" {
+  wave = Wave {
+    amplitude: each(-512.0, 512.0),
+    length: each(1.0, F64.infinity()),
+    phase: each(-F64.max_value(), 0.25, F64.max_value()),
+  }
+
+  expect beamfx.weave([ripple("ripple", 0, Area {}, wave)], Registers {}) succeeds
+}
+
+fn is_refused(amplitude: F64, length: F64, phase: F64) -> Bool {
+  _ = tasks.isolated(() => Wave { amplitude, length, phase }) catch _ { return true }
+  false
+}
+
+test "a wave outside those ranges panics" {
+  sim.allow_panics(10)
+  nan = 0.0 / 0.0
+  expect not is_refused(1.0, 1.0, 0.0)
+  for amplitude in [-512.5, 512.5, nan] { expect is_refused(amplitude, 1.0, 0.0) }
+  for length in [0.0, 0.5, -1.0, nan] { expect is_refused(1.0, length, 0.0) }
+  for phase in [F64.infinity(), -F64.infinity(), nan] { expect is_refused(1.0, 1.0, phase) }
 }
 
 test "a reflection shows the lines above it in reverse" {
