@@ -153,14 +153,16 @@ there. Anywhere else in a list, that move is kept.
 
 ## What's proved
 These hold for every input, with layers or without, as long as memory doesn't run out. The claims are
-in beamfx.stet, proved.stet, src/change.stet and src/instructions.stet, and src/promise.stet defines
-the builder's promise.
+in beamfx.stet, proved.stet, src/change.stet, src/effect.stet and src/instructions.stet, and
+src/promise.stet defines the builder's promise.
 - **A woven list gives each register its requested value at every pixel that depends on it,** whatever
   the last frame left there. `Beam.run` then returns the requested color at every pixel, on the sheet
   that the list was woven for, or on any sheet if it was woven for none.
 - The requested value is what the kept effects' holds and layers add up to, in the order given under
   "Layers", so an effect that's left out changes no pixel. Covers, shifts and tints give exactly the
   values in that table.
+- `as_shifts` and `as_tints` add one shift or tint at a pixel for each value that the effect's holds
+  give a scroll or color register there, however many of them give it. Their order is only tested.
 - Each effect is either shown whole, or left out whole and reported with its index, its name and a
   line of the screen. Which line, and the reason, are only tested.
 - If the effects fit, none is left out. They *fit* if no holds clash, and some list could give every
@@ -203,9 +205,9 @@ and a side that's left out is the screen's.
 - That a list has no needless move. Waits are kept few, but not always the fewest, and a woven list
   ends with one only if its last move makes color 0 black.
 - The layout of the words, and the fault and offset that `decode` or `decode_bank` reports.
-- The ready-made effects, and `as_covers`, `as_shifts` and `as_tints`. The proofs cover whatever holds
-  and layers they make, but not that those are the right ones, or that making them can't panic. That a
-  value shifts or tints a pixel just once is compared with a plain model, on many overlapping holds.
+- The ready-made effects, `as_covers`, and the rest of what `as_shifts` and `as_tints` do. The proofs
+  cover whatever holds and layers they make, but not that those are the right ones, or that making them
+  can't panic. The last two are compared with a plain model, on many overlapping holds.
 
 ## Speed
 Measured with bench/main.stet, on one x86-64 core:

@@ -5,7 +5,7 @@ part overlap
 
 import ./bus { Pixel, Rows }
 import ./change { Change, Strength }
-import ./video { Register, Setting }
+import ./video { Ink, Offset, Register, Rgb, Setting, View }
 
 // The pixels in the columns `left..right` of the lines `top..bottom`. A side that's left out is the
 // screen's. An area may reach past the screen, so that an effect can slide out of sight.
@@ -72,6 +72,13 @@ pub fn Effect.as_covers(self) -> Effect { @with_holds_as_layers(setting => Chang
 // Returns the effect with its scroll holds turned into shifts by their values. Where holds that
 // agree overlap, only the first applies.
 pub fn Effect.as_shifts(self) -> Effect {
+  claim every view: View {
+    every offset: Offset {
+      result.applies_once(self, :scroll_x(view, offset), :shift_x(view, offset))
+        and result.applies_once(self, :scroll_y(view, offset), :shift_y(view, offset))
+    }
+  }
+
   @with_holds_as_layers(setting => match setting {
     :scroll_x(view, offset) => Change.shift_x(view, offset)
     :scroll_y(view, offset) => Change.shift_y(view, offset)
@@ -82,26 +89,88 @@ pub fn Effect.as_shifts(self) -> Effect {
 // Returns the effect with its color holds turned into tints toward their colors. Where holds that
 // agree overlap, only the first applies.
 pub fn Effect.as_tints(self, strength: Strength) -> Effect {
+  claim every ink: Ink {
+    every rgb: Rgb {
+      result.applies_once(self, :color(ink, rgb), :tint(ink, rgb, strength))
+    }
+  }
+
   @with_holds_as_layers(setting => {
     if setting is :color(ink, rgb) { Change.tint(ink, rgb, strength) } else { none }
   })
 }
 
+// Besides the original's own layers, the change applies once at each pixel where the original holds
+// the setting, however many of its holds do, and at no other.
+pub spec fn Effect.applies_once(self, original: Effect, setting: Setting, change: Change) -> Bool {
+  every x in 0..bus.width {
+    every y in 0..bus.height {
+      times_applied(@layers, change, x, y)
+        == times_applied(original.layers, change, x, y)
+          + Int(is_held(original.holds, setting, x, y))
+    }
+  }
+}
+
+pub spec fn times_applied(layers: [Layer], change: Change, x: Int, y: Int) -> Int {
+  layers.count(layer => layer.change == change and layer.area.has(x, y))
+}
+
+pub spec fn is_held(holds: [Hold], setting: Setting, x: Int, y: Int) -> Bool {
+  any hold in holds { hold.setting == setting and hold.area.has(x, y) }
+}
+
 // The holds were beneath the effect's own layers, so the new layers go there too.
-fn Effect.with_holds_as_layers(self, change_for: fn(Setting) -> Change?) -> Effect {
+fn Effect.with_holds_as_layers(self, change_for: pure fn(Setting) -> Change?) -> Effect {
+  proved require every first: Setting {
+    every second: Setting {
+      first == second or change_for(first) is none or change_for(first) != change_for(second)
+    }
+  }
+
+  claim every setting: Setting {
+    if change_for(setting) is some(change) and change is not :cover(_) {
+      result.applies_once(self, setting, change)
+    }
+  }
+
   // Shifts and tints add up, where the holds didn't. Covers are left whole, so the last one shows.
   trimmed =
     trim_repeats(@holds, setting => change_for(setting) is some(change) and change is not :cover(_))
 
   var effect = Effect { name: @name }
   for index, hold in @holds {
+    invariant every setting: Setting {
+      if change_for(setting) is some(change) and change is not :cover(_) {
+        every x in 0..bus.width {
+          every y in 0..bus.height {
+            times_applied(effect.layers, change, x, y)
+              == Int(is_held(@holds[..index], setting, x, y))
+          }
+        }
+      }
+    }
+
     change = change_for(hold.setting) else {
       effect.holds.push(hold)
       continue
     }
 
     if trimmed.get(index) is some(parts) {
-      for area in parts { effect.layer(change, area) }
+      spec before = effect.layers
+      for done, area in parts {
+        invariant every each: Change {
+          every x in 0..bus.width {
+            every y in 0..bus.height {
+              times_applied(effect.layers, each, x, y)
+                == times_applied(before, each, x, y)
+                  + if each == change { times_covered(parts[..done], x, y) } else { 0 }
+            }
+          }
+        }
+
+        effect.layer(change, area)
+      }
     } else {
       effect.layer(change, hold.area)
     }
