@@ -68,7 +68,6 @@ fn ByLine.new(layers: [Layer], register: Register) -> ByLine {
   var top = bus.height, lines = List<List<Layer>>()
   for layer in layers {
     invariant 0 <= top <= bus.height
-    invariant every y, line in lines { are_on_line(line, y) and (y >= top or line.is_empty()) }
 
     if layer.change.register() != register { continue }
     area = layer.area.on_screen() else continue

@@ -74,9 +74,6 @@ fn by_setting(holds: [Hold], is_chosen: pure fn(Setting) -> Bool) -> List<Size> 
   var order = List<Size>()
   for index, hold in holds {
     invariant every each in order { each < index and is_chosen(holds[each].setting) }
-    invariant every each in 0..index {
-      if is_chosen(holds[each].setting) { order.has(each) }
-    }
 
     invariant every j in 0..order.size {
       every i in 0..j { order[i] < order[j] }
@@ -157,10 +154,6 @@ fn are_in_reading_order(holds: [Hold]) -> Bool {
   }
 
   for i in 1..holds.size {
-    invariant every j in 0..min(i, holds.size) {
-      every k in 0..j { is_before(holds[k].area, holds[j].area) }
-    }
-
     (last, next) = (holds[i - 1].area, holds[i].area)
     is_below = last.top <= last.bottom <= next.top
     is_beside =
@@ -233,10 +226,6 @@ fn PixelSet.has_any(self, area: Area) -> Bool {
   }
 
   for line in area.top..area.bottom {
-    invariant every x in area.left..area.right {
-      every y in area.top..line { not @has(x, y) }
-    }
-
     if @row(area, line).has(true) { return true }
   }
 
@@ -254,7 +243,7 @@ fn PixelSet.gaps_in(self, area: Area) -> List<Area> {
 
   var gaps = List<Area>(), top = area.top
   for line in area.top..area.bottom {
-    invariant area.top <= top <= line and (top < line) == (top < line and line < area.bottom)
+    invariant area.top <= top <= line and (top == line or line < area.bottom)
     invariant every x in area.left..area.right {
       every y in top..min(line + 1, area.bottom) { @has(x, y) == @has(x, top) }
     }
@@ -287,7 +276,6 @@ fn gaps_across(band: Area, is_taken: [Bool]) -> List<Area> {
   var gaps = List<Area>(), left = band.left
   while left < band.right {
     decreases band.right - left
-    invariant band.left <= left <= band.right
     invariant every x in 0..bus.width {
       every y in 0..bus.height {
         times_covered(gaps, x, y)

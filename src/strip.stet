@@ -53,13 +53,13 @@ fn Plan.shortest_hopeful_run(
   proof part_stands_for_whole(strip, self, base, sheet)
   loop {
     decreases effects.size - count
-    invariant 0 <= tried < count <= effects.size
     invariant strip.effects == @effects + effects[..tried] and strip.is_sound(base, sheet)
     invariant is_within(missed, strip.rows)
+
+    // Every shorter run has been ruled out.
     invariant none_fits(@effects, effects, count, base, sheet)
 
     strip = strip.extended(effects[tried..count], base, sheet) else return count
-    prove strip.effects == @effects + effects[..count]
     if strip.find_overload(missed) is some(next) {
       missed = next
     } else {
@@ -165,7 +165,6 @@ fn Strip.extended(self, effects: [Effect], base: Registers, sheet: read Sheet?) 
       ask_the_same(@plan.effects + part, @effects + effects, pixel)
     }
   } by {
-    prove layers_of(part) == part[0].layers
     both_still_ask_the_same(@plan.effects, part, @effects, effects, pixel)
   }
 
@@ -236,7 +235,6 @@ fn Strip.find_overload(self, suspect: Missed?) -> Missed? {
   (first, last) = (bus.turns_seen_by(@rows.start()), bus.turns_seen_by(@rows.end() - 1))
   var jobs = @plan.jobs.flat_map(some_jobs => some_jobs.value)
   proof joined_jobs_are_flat(@plan.jobs)
-  prove jobs == joined(@plan.jobs)
   jobs.retain(job => first <= job.opens and job.closes <= last)
   prove every missed: Missed {
     schedule.count_within(jobs, missed.start, missed.deadline)

@@ -266,9 +266,6 @@ fn Plan.with_longer_run(
       and every end in 1..count { not promise.can_fit(@effects + effects[..end], base, sheet) }
 
     spec run = @effects + effects[..count]
-    prove every end in count..=effects.size {
-      @effects + effects[..end] == run + effects[count..][..end - count]
-    }
 
     // Nothing clears a clash.
     :missed(missed, unbooked) = obstacle else {

@@ -23,11 +23,6 @@ proof fn same_request(first: [Effect], second: [Effect], base: Registers, pixel:
 
   claim one == other
 
-  prove every register: Register {
-    promise.beneath_layers(first, base, pixel).get(register)
-      == promise.beneath_layers(second, base, pixel).get(register)
-  }
-
   prove every register: Register { one.get(register) == other.get(register) }
 }
 
@@ -90,8 +85,6 @@ proof fn runs_without_help_stay_stuck(
       }
     }
   } by {
-    prove first + others[..end]
-      == first + others[..count] + others[count..][..skipped][..end - count]
     overload_stays(
       plan,
       missed,
@@ -192,10 +185,6 @@ proof fn part_stands_for_whole(strip: Strip, whole: Plan, base: Registers, sheet
   } by {
     cut_effects_ask_on_their_rows(whole.effects, rows, setting, pixel)
     cut_layers_stay_on_their_rows(whole.layers, rows, setting, pixel)
-  }
-
-  prove every register: Register {
-    track.are_asked(plan.held[register].spans, plan.effects, register)
   }
 
   prove every register: Register {
