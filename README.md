@@ -174,8 +174,8 @@ src/promise.stet defines the builder's promise.
 - For any list, the processor never makes two writes in one bus slot, or one in a fetch's slot.
 - For any list, `Beam.run` draws each pixel from what the registers hold as the beam passes it, and
   never allocates, frees, panics or hangs.
-- Weaving never panics, and always ends. There's no proved limit on its time or memory, and a few
-  hundred overlapping fades that don't fit can take minutes.
+- Weaving never panics, and always ends. There's no proved limit on its time or memory. "Speed" names
+  the scenes that are slow.
 - A list that's saved and loaded again is the same list. Each instruction has exactly one word, and no
   bytes can make `decode` panic.
 - A saved bank has exactly the size that was asked for, holds the list's words and then zeros, and
@@ -199,7 +199,8 @@ and a side that's left out is the screen's.
   steps through every slot. That includes what a frame leaves in the registers for the next one.
 - Each misfit's line and reason, and the effect that a clash names. They're compared with a plain
   builder, on many scenes of up to six effects and a few longer ones. Many scenes of up to eighty are
-  also compared with plans that are made without batches.
+  also compared with plans that are made without batches, and stacks with trying every run of effects.
+- That wipes and other stacks of about 300 misfits are woven within ten seconds.
 - That an effect which is added at the end pushes no earlier one out, where there's a misfit among the
   earlier ones too.
 - That a list has no needless move. Waits are kept few, but not always the fewest, and a woven list
@@ -219,6 +220,22 @@ Measured with bench/main.stet, on one x86-64 core:
 | A write in every free slot of the picture, 12,480 of them | 0.4 ms | 0.1 ms |
 | The same, with a cover for each write | 1.4 ms | 0.1 ms |
 
-Each misfit usually adds the cost of a few more weaves. If it's the first of a chain of effects that
-each hide the last one's edge, it can add one for each link. It also adds up to one for each later
-effect that has a layer where it's stuck, so a stack of 200 covers with the same bad edge takes 0.2 s.
+Each misfit usually adds the cost of a few more weaves. It's also tried with each later effect that asks
+for something where it's stuck, mostly on just a line or two. These take about as long with a sheet as
+without, and bench/wipes.stet times them:
+
+| A stack of misfits | Weave |
+|-|-|
+| A soft wipe: 320 fades of all 16 inks, each a column wider than the last | 2 s |
+| A wipe of 320 shakes | 1 s |
+| A shaft of light: 160 fades, each two columns wider than the last | 1 s |
+
+**Three kinds of scene are still slow.**
+- Far deeper stacks of misfits. A soft wipe of 640 fades takes 7 s, and one of 1,280 takes 20 s.
+- A stack in which each effect also holds new pixels of the registers that the layers change, since all
+  those layers then apply again. If each of the wipe's 320 fades also holds one color across its area,
+  it takes 5 s, and if it holds all 16, 50 s.
+- Tens of thousands of misfits, such as 19,200 fades of 2 by 2 pixels, which take 7 s.
+
+With a hold for every pixel, `as_tints` or `as_shifts` takes 0.3 ms, or 2 ms if they aren't in reading
+order.
