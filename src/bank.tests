@@ -73,7 +73,7 @@ test "the first of two faults is reported" {
   expect decode([0, 0, 0, 0, 0x15, 0, 0, 0, 0x07]) fails :bad_word(4)
 }
 
-// Takes the filling off as the ticket words it: the odd bytes, and then a word at a time.
+// Takes the filling off the slow way: the odd bytes, and then a word at a time.
 fn without_filling(bank: [u8]) -> List<u8> {
   var bytes = copy bank
   while not bytes.is_empty() {

@@ -1,4 +1,7 @@
 import ./effect { Area, Effect }
+import /tests/helpers { holding, lines }
+
+const red_band = holding("band", [:color(1, 0xff0000)], lines(100, 109))
 
 // Returns the windows of the writes to one register, when the effect is the only one.
 fn windows(effect: Effect, register: video.Register, sheet: read Sheet?) -> List<(Int, Int)> {
@@ -14,14 +17,8 @@ fn after(x: Int, y: Int) -> Int {
   bus.turns_before(position) + Int(not position.is_fetch())
 }
 
-fn red_band() -> Effect {
-  var effect = Effect { name: "band" }
-  effect.hold(:color(1, 0xff0000), Area { top: 100, bottom: 110 })
-  effect
-}
-
 test "with no sheet, a color has to change between two lines" {
-  expect windows(red_band(), 1, none)
+  expect windows(red_band, 1, none)
     == [(0, after(0, 0)), (after(319, 99), after(0, 100)), (after(319, 109), after(0, 110))]
 }
 
@@ -29,19 +26,19 @@ test "with a sheet, a color can change wherever its ink isn't shown" {
   var sheet = Sheet()
   sheet.set(50, 20, 1)
   sheet.set(200, 105, 1)
-  expect windows(red_band(), 1, sheet) == [(0, after(50, 20)), (after(50, 20), after(200, 105))]
-  expect windows(red_band(), 2, sheet).is_empty()
+  expect windows(red_band, 1, sheet) == [(0, after(50, 20)), (after(50, 20), after(200, 105))]
+  expect windows(red_band, 2, sheet).is_empty()
 }
 
 test "a value that no pixel depends on isn't written" {
   var sheet = Sheet()
   sheet.set(50, 20, 1)
   sheet.set(50, 200, 1)
-  expect windows(red_band(), 1, sheet) == [(0, after(50, 20))]
+  expect windows(red_band, 1, sheet) == [(0, after(50, 20))]
 }
 
 test "an ink is looked for where the scrolling puts it" {
-  var sheet = Sheet(), effect = red_band()
+  var sheet = Sheet(), effect = red_band
   sheet.set(400, 105, 1)
   effect.hold(:scroll_x(0, 300), Area { top: 105, bottom: 106 })
   expect windows(effect, 1, sheet) == [(0, after(100, 105))]

@@ -3,6 +3,7 @@ import ./effect { Area, Hold }
 import ./plain_console
 import ./plain_weaver { Verdict }
 import ./samples
+import /tests/helpers { holding, layering }
 
 fn verdict_of(misfit: Misfit) -> Verdict {
   match misfit.reason {
@@ -83,9 +84,14 @@ test "a list for one sheet does what's asked, and leaves out only what it must" 
   _ = check_scene(small_scene(seed, true))
 }
 
-test "so does a list for any sheet" (seed: u32) { _ = check_scene(small_scene(seed, false)) }
+test "a list for any sheet does what's asked, and leaves out only what it must" (seed: u32) {
+  _ = check_scene(small_scene(seed, false))
+}
 
-test "so does a list for a layered scene" (seed: u32, is_sheet_known: Bool) {
+test "a list for a layered scene does what's asked, and leaves out only what it must" (
+  seed: u32,
+  is_sheet_known: Bool,
+) {
   _ = check_scene(small_scene(seed, is_sheet_known).layered(seed))
 }
 
@@ -228,6 +234,8 @@ test "the layered scenes have misfits of every kind, and effects that a lid save
   expect saved > 0
 }
 
+const ink_0_at_1: Setting = :color(0, 1)
+
 // The stretch that some effects overload, and their plan.
 fn stuck_with(effects: [Effect]) -> (Missed, Plan) {
   _ = Plan.blank().extended(effects, Registers {}, none) catch obstacle {
@@ -238,27 +246,23 @@ fn stuck_with(effects: [Effect]) -> (Missed, Plan) {
   panic("they fit")
 }
 
-fn tinting(area: Area, rgb: video.Rgb = 1) -> Effect {
-  Effect { name: "tint", holds: [Hold { setting: :color(0, rgb), area }] }
-}
-
 test "a misfit is tried again only with an effect that asks for something new where it's stuck" {
-  pane = tinting(Area { left: 100, right: 200, top: 30 })
+  pane = Area { left: 100, right: 200, top: 30 }
   no_help = [
     pane,
-    tinting(Area { left: 101, top: 30 }),
-    tinting(Area { right: 96 }),
-    tinting(Area { bottom: 30 }),
-    tinting(Area { top: 31 }),
-  ]
+    Area { left: 101, top: 30 },
+    Area { right: 96 },
+    Area { bottom: 30 },
+    Area { top: 31 },
+  ].map(area => holding("no help", [ink_0_at_1], area))
 
-  help = tinting(Area { left: 96, right: 100 })
-  (missed, plan) = stuck_with([pane])
+  help = holding("help", [ink_0_at_1], Area { left: 96, right: 100 })
+  (missed, plan) = stuck_with([holding("pane", [ink_0_at_1], pane)])
   expect plan.find_help(missed, no_help) is none
   expect plan.find_help(missed, no_help + [help]) == no_help.size
 }
 
-fn covering(area: Area) -> Effect { tinting(area).as_covers() }
+fn covering(area: Area) -> Effect { layering("cover", :cover(ink_0_at_1), area) }
 
 test "a misfit is tried again only with a layer that reaches where it's stuck" {
   (missed, plan) = stuck_with([covering(Area { left: 100, right: 200, top: 30 })])
@@ -268,7 +272,8 @@ test "a misfit is tried again only with a layer that reaches where it's stuck" {
 }
 
 test "a stretch that's still overloaded stays the obstacle, though an earlier one is too" {
-  (late, early) = (tinting(Area { left: 100 }), tinting(Area { left: 3, right: 16 }))
+  late = holding("late", [ink_0_at_1], Area { left: 100 })
+  early = holding("early", [ink_0_at_1], Area { left: 3, right: 16 })
   (suspect, _) = stuck_with([late])
   expect overload_on_top_line([late, early], none) is some(first)
     and first.deadline < suspect.deadline

@@ -1,21 +1,19 @@
 // Woven lists in cartridge banks, as a game would keep them.
 
-import beamfx { Area, Effect, Instruction, Registers, Rgb, Sheet }
+import beamfx { Area, Instruction, Registers, Rgb }
 import beamfx/effects { Bar }
+import ./helpers { frame_of, holding }
 
 const navy: Rgb = 0x000080
 
 // Color 0 is navy across the area, on a base of all zeros.
 fn navy_across(area: Area) -> List<Instruction> fails beamfx.DoesNotFit {
-  var sea = Effect { name: "sea" }
-  sea.hold(:color(0, navy), area)
-  beamfx.weave([sea], Registers {})
+  beamfx.weave([holding("sea", [:color(0, navy)], area)], Registers {})
 }
 
 // Checks each pixel that the list draws on a sheet of ink 0.
 fn expect_navy_across(list: [Instruction], area: Area) {
-  var beam = beamfx.Beam()
-  for pixel, rgb in beam.run(list, Sheet()) {
+  for pixel, rgb in frame_of(list) {
     expect rgb == if area.top <= pixel / beamfx.width < area.bottom { navy } else { 0 }
   }
 }

@@ -1,29 +1,8 @@
 // Scenes with layers, as a game would write them. They're woven for any artwork unless they say so.
 
-import beamfx { Area, Change, Effect, Reason, Registers, Setting, Sheet, Woven }
+import beamfx { Area, Change, Effect, Registers, Setting, Sheet, Woven }
 import beamfx/effects { Wave }
-
-fn holding(name: Str, setting: Setting, area: Area = Area {}) -> Effect {
-  var effect = Effect { name }
-  effect.hold(setting, area)
-  effect
-}
-
-fn layering(name: Str, change: Change, area: Area = Area {}) -> Effect {
-  var effect = Effect { name }
-  effect.layer(change, area)
-  effect
-}
-
-fn lines(first: Int, last: Int) -> Area { Area { top: first, bottom: last + 1 } }
-
-fn woven(wanted: [Effect], base: Registers = Registers {}) -> Woven {
-  beamfx.weave_what_fits(wanted, base)
-}
-
-fn misfits(scene: Woven) -> List<(Text, Int, Reason)> {
-  scene.misfits.map(misfit => (misfit.name, misfit.line, misfit.reason))
-}
+import ./helpers { frame_of, holding, layering, lines, misfits_of, woven }
 
 fn moves(scene: Woven) -> Int { scene.list.count(instruction => instruction is :move(_)) }
 
@@ -37,17 +16,11 @@ fn registers_at(scene: Woven, x: Int, y: Int) -> Registers {
   registers
 }
 
-// The frame for a sheet that's all ink 0.
-fn picture(scene: Woven) -> List<beamfx.Rgb> {
-  var beam = beamfx.Beam()
-  copy beam.run(scene.list, Sheet())
-}
-
 test "a cover lies over a hold, wherever that is in the list" {
-  sky = holding("sky", :color(0, 0x000080), lines(0, 127))
+  sky = holding("sky", [:color(0, 0x000080)], lines(0, 127))
   bar = layering("bar", :cover(:color(0, 0xff0000)), lines(40, 55))
   scene = woven([sky, bar])
-  expect misfits(scene).is_empty()
+  expect misfits_of(scene).is_empty()
   expect [39, 40, 55, 56].map(y => registers_at(scene, 0, y).colors[0])
     == [0x000080, 0xff0000, 0xff0000, 0x000080]
   expect woven([bar, sky]) == scene
@@ -55,7 +28,7 @@ test "a cover lies over a hold, wherever that is in the list" {
 
 test "shifts add to the holds and to the base" {
   wanted = [
-    holding("hold", :scroll_x(0, 510), lines(100, 239)),
+    holding("hold", [:scroll_x(0, 510)], lines(100, 239)),
     layering("right", :shift_x(0, 20), lines(160, 239)),
     layering("left", :shift_x(0, -7)),
   ]
@@ -88,20 +61,20 @@ test "tints apply in list order, and each is rounded" {
 }
 
 fn patch() -> Effect {
-  holding("patch", :color(0, 9), Area { ..lines(10, 19), left: 3, right: 101 })
+  holding("patch", [:color(0, 9)], Area { ..lines(10, 19), left: 3, right: 101 })
 }
 
 test "an edge that a cover hides needs no slot" {
   lid = layering("lid", :cover(:color(0, 7)), lines(10, 19))
-  expect misfits(woven([patch()])) == [("patch", 10, :between_slots)]
+  expect misfits_of(woven([patch()])) == [("patch", 10, :between_slots)]
 
   scene = woven([patch(), lid])
-  expect misfits(scene).is_empty() and moves(scene) == 21
+  expect misfits_of(scene).is_empty() and moves(scene) == 21
   expect scene == woven([lid])
 
   // With a misfit in the list, the patch is tried alone first.
   stray = layering("stray", :cover(:view(1)), Area { left: 3 })
-  expect misfits(woven([patch(), lid, stray])) == [("stray", 0, :between_slots)]
+  expect misfits_of(woven([patch(), lid, stray])) == [("stray", 0, :between_slots)]
 }
 
 test "a layer that changes nothing needs no slot" {
@@ -112,12 +85,12 @@ test "a layer that changes nothing needs no slot" {
 test "holds clash even beneath a cover" {
   scene = woven([
     layering("lid", :cover(:color(0, 3))),
-    holding("a", :color(0, 1), lines(0, 20)),
-    holding("b", :color(0, 2), lines(20, 30)),
+    holding("a", [:color(0, 1)], lines(0, 20)),
+    holding("b", [:color(0, 2)], lines(20, 30)),
   ])
 
-  expect misfits(scene) == [("b", 20, :clash("a"))]
-  expect picture(scene).all(rgb => rgb == 3)
+  expect misfits_of(scene) == [("b", 20, :clash("a"))]
+  expect frame_of(scene.list).all(rgb => rgb == 3)
 }
 
 test "a misfit's layers go with it, and the other layers apply to what's left" {
@@ -125,14 +98,14 @@ test "a misfit's layers go with it, and the other layers apply to what's left" {
   misfit.layer(:shift_x(0, 100))
   (first, last) = (layering("first", :shift_x(0, 1)), layering("last", :shift_x(0, 10)))
   scene = woven([first, misfit, last])
-  expect misfits(scene) == [("patch", 10, :between_slots)]
+  expect misfits_of(scene) == [("patch", 10, :between_slots)]
   expect registers_at(scene, 0, 0).scroll_x[0] == 11
   expect scene.list == woven([first, last]).list
 }
 
 test "a hold that comes after a misfit still goes beneath the earlier layers" {
-  scene = woven([layering("pan", :shift_x(0, 1)), patch(), holding("hold", :scroll_x(0, 40))])
-  expect misfits(scene) == [("patch", 10, :between_slots)]
+  scene = woven([layering("pan", :shift_x(0, 1)), patch(), holding("hold", [:scroll_x(0, 40)])])
+  expect misfits_of(scene) == [("patch", 10, :between_slots)]
   expect registers_at(scene, 0, 0).scroll_x[0] == 41
 }
 
@@ -140,18 +113,17 @@ test "a later hold can even out a shift's edge from beneath" {
   pane = Area { left: 3 }
   scene = woven([
     layering("pan", :shift_x(0, 256), pane),
-    holding("back", :scroll_x(0, 256), pane),
+    holding("back", [:scroll_x(0, 256)], pane),
     patch(),
   ])
-  expect misfits(scene) == [("patch", 10, :between_slots)]
+  expect misfits_of(scene) == [("patch", 10, :between_slots)]
   expect scene.list == woven([]).list
 }
 
 test "with a sheet, a shift brings another ink under the beam" {
   sheet = Sheet.painted_by((x, _) => if x == 400 { 1 } else { 0 })
-  wanted = [holding("red", :color(1, 0xff0000)), layering("pan", :shift_x(0, 300), lines(7, 7))]
-  var beam = beamfx.Beam()
-  frame = beam.run(beamfx.weave(wanted, Registers {}, sheet), sheet)
+  wanted = [holding("red", [:color(1, 0xff0000)]), layering("pan", :shift_x(0, 300), lines(7, 7))]
+  frame = frame_of(beamfx.weave(wanted, Registers {}, sheet), sheet)
   expect frame[7 * 320 + 100] == 0xff0000 and frame.count(rgb => rgb != 0) == 1
 }
 
@@ -159,10 +131,10 @@ test "a ripple that's turned into shifts sways a split screen" {
   split = effects.split_screen("split", 1, Area { left: 160 }, 0, 256)
   wave = Wave { amplitude: 4.0, length: 12.0 }
   ripple = effects.ripple("ripple", 1, Area { left: 160, top: 160 }, wave)
-  expect misfits(woven([split, ripple])) == [("ripple", 160, :clash("split"))]
+  expect misfits_of(woven([split, ripple])) == [("ripple", 160, :clash("split"))]
 
   scene = woven([split, ripple.as_shifts()])
-  expect misfits(scene).is_empty()
+  expect misfits_of(scene).is_empty()
   x = each(160, 319)
   expect [159, 171, 177].map(y => registers_at(scene, x, y).scroll_x[1]) == [352, 356, 348]
 }
@@ -175,52 +147,50 @@ fn flash_at_dusk(last_ink: Int, strength: beamfx.Strength) -> Woven {
 
 test "a fade that fills the bus is left out, and the next tint applies to the base" {
   scene = flash_at_dusk(13, 255)
-  expect misfits(scene) == [("flash", 50, :bus_full)]
-  expect picture(scene).all(rgb => rgb == 0x000033)
+  expect misfits_of(scene) == [("flash", 50, :bus_full)]
+  expect frame_of(scene.list).all(rgb => rgb == 0x000033)
 }
 
 test "a fade at no strength needs no writes" {
   scene = flash_at_dusk(13, 0)
-  expect misfits(scene).is_empty() and moves(scene) == 19
+  expect misfits_of(scene).is_empty() and moves(scene) == 19
 }
 
 test "a fade of thirteen inks fits" {
   scene = flash_at_dusk(12, 255)
-  expect misfits(scene).is_empty() and moves(scene) == 45
+  expect misfits_of(scene).is_empty() and moves(scene) == 45
   expect registers_at(scene, 0, 50).colors[0] == 0xccccff
-}
-
-fn holding_all(name: Str, setting: Setting, areas: [Area]) -> Effect {
-  Effect { name, holds: areas.map(area => beamfx.Hold { setting, area }) }
 }
 
 test "a cross that's turned into tints is even, unless its bars are separate effects" {
   (white, bars) = (Setting.color(0, 0xffffff), [lines(100, 139), Area { left: 144, right: 176 }])
-  cross = woven([holding_all("cross", white, bars).as_tints(128)])
-  for pixel, rgb in picture(cross) {
+  var cross = holding("cross", [white], bars[0])
+  cross.hold(white, bars[1])
+  for pixel, rgb in frame_of(woven([cross.as_tints(128)]).list) {
     expect rgb == if bars.any(bar => bar.has(pixel % 320, pixel / 320)) { 0x808080 } else { 0 }
   }
 
-  apart = woven([0, 1].map(i => holding("bar", white, bars[i]).as_tints(128)))
+  apart = woven([0, 1].map(i => holding("bar", [white], bars[i]).as_tints(128)))
   expect registers_at(apart, 160, 120).colors[0] == 0xc0c0c0
 }
 
 test "holds that agree shift once where they overlap" {
-  scene =
-    woven([holding_all("pan", :scroll_x(0, 5), [lines(100, 139), lines(120, 159)]).as_shifts()])
+  var pan = holding("pan", [:scroll_x(0, 5)], lines(100, 139))
+  pan.hold(:scroll_x(0, 5), lines(120, 159))
+  scene = woven([pan.as_shifts()])
   expect [100, 130, 159, 160].map(y => registers_at(scene, 0, y).scroll_x[0]) == [5, 5, 5, 0]
 }
 
 test "holds that agree leave no false edge as tints" {
-  halves = holding_all("halves", :color(0, 0xffffff), [Area { right: 101 }, Area { left: 50 }])
+  var halves = holding("halves", [:color(0, 0xffffff)], Area { right: 101 })
+  halves.hold(:color(0, 0xffffff), Area { left: 50 })
   scene = woven([halves.as_tints(128)])
-  expect misfits(scene).is_empty() and moves(scene) == 19
-  expect picture(scene).all(rgb => rgb == 0x808080)
+  expect misfits_of(scene).is_empty() and moves(scene) == 19
+  expect frame_of(scene.list).all(rgb => rgb == 0x808080)
 }
 
 test "a value that comes again tints in its first place, but covers in its last" {
-  var flag = Effect { name: "flag" }
-  for rgb in [beamfx.Rgb(0xff0000), 0x0000ff, 0xff0000] { flag.hold(:color(0, rgb)) }
-  expect picture(woven([flag.as_tints(128)])).all(rgb => rgb == 0x400080)
-  expect picture(woven([flag.as_covers()])).all(rgb => rgb == 0xff0000)
+  flag = holding("flag", [:color(0, 0xff0000), :color(0, 0x0000ff), :color(0, 0xff0000)])
+  expect frame_of(woven([flag.as_tints(128)]).list).all(rgb => rgb == 0x400080)
+  expect frame_of(woven([flag.as_covers()]).list).all(rgb => rgb == 0xff0000)
 }
