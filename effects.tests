@@ -82,6 +82,14 @@ test "a gradient spans its whole area, even the part that's off the screen" {
   expect column(frame_of(weave([cut], numbered())), 0, 0, 4) == [0x400040, 0x200080, 0x0000c0, 0]
 }
 
+test "a gradient on one line has its first color, and a bar its full color" {
+  sky = gradient("sky", 0, Area { top: 5, bottom: 6 }, 0xff0000, 0x0000ff)
+  bar = color_bars("bar", 0, [Bar { top: 5, bottom: 6, color: 0xc80000 }])
+  x = each(0, 319)
+  expect column(frame_of(weave([sky], Registers {})), x, 4, 7) == [0, 0xff0000, 0]
+  expect column(frame_of(weave([bar], Registers {})), x, 4, 7) == [0, 0xc80000, 0]
+}
+
 test "the later of two bars is in front" {
   bars = [Bar { top: 1, bottom: 4, color: 0xc80000 }, Bar { top: 3, bottom: 6, color: 0x0000c8 }]
   frame = frame_of(weave([color_bars("bars", 0, bars)], numbered()))

@@ -1,8 +1,8 @@
 // Woven lists in cartridge banks, as a game would keep them.
 
-import beamfx { Area, Instruction, Registers, Rgb }
+import beamfx { Area, BadList, CannotSave, Instruction, Position, Registers, Rgb, Sheet }
 import beamfx/effects { Bar }
-import ./helpers { frame_of, holding }
+import ./helpers { frame_of, holding, lines }
 
 const navy: Rgb = 0x000080
 
@@ -42,6 +42,17 @@ test "a band on black ends with a wait, so it comes back from any bank that has 
   expect_navy_across(loaded, band)
 }
 
+test "a move to black in the frame's last free slot still gets its wait" {
+  var base = Registers {}
+  base.colors[0] = 0x0000ff
+  corner = holding("corner", [:color(0, 0x000000)], Area { ..lines(239, 239), left: 312 })
+  list = beamfx.weave([corner], base, Sheet())
+  expect list.size == 7 and list.last() == :wait(Position { line: 239, slot: 99 })
+  expect beamfx.timeline(list).last()?.position == Position { line: 239, slot: 98 }
+  expect frame_of(list)[239 * beamfx.width + 311..][..2] == [0x0000ff, 0x000000]
+  expect beamfx.encode_bank(list, 27) fails :too_small(28)
+}
+
 test "a bar that moves down a black screen can be saved in every frame" {
   for top in 0..beamfx.height {
     bar = effects.color_bars("bar", 0, [Bar { top, bottom: top + 15, color: 0xff4080 }])
@@ -53,4 +64,18 @@ test "a bar that moves down a black screen can be saved in every frame" {
 test "an author's list that ends by making color 0 black is refused for that at every size" {
   list: List<Instruction> = [:move(:color(1, 0xff0000)), :move(:color(0, 0))]
   expect beamfx.encode_bank(list, each(0, 7, 8, 4096)) fails :ends_like_filling
+}
+
+test "a refusal says in words what's wrong" {
+  expect beamfx.decode_bank([1, 2, 3, 4, 21, 0, 0, 0]) fails :bad_word(4)
+  expect beamfx.decode([1, 2, 3, 4, 21, 0, 0, 0]) fails :bad_word(4)
+  expect BadList.bad_word(4).text() == "the word at byte 4 isn't a wait or a move"
+
+  expect beamfx.decode_bank([1, 2, 3, 4, 5]) fails :truncated(4)
+  expect beamfx.decode([1, 2, 3, 4, 5]) fails :truncated(4)
+  expect BadList.truncated(4).text() == "the word at byte 4 is incomplete"
+
+  expect beamfx.encode_bank([:move(:color(0, 0x000000))], 8) fails :ends_like_filling
+  expect CannotSave.ends_like_filling.text()
+    == "the list's last move makes color 0 black, and looks like filling: add a wait after it"
 }

@@ -1,7 +1,7 @@
 // Scenes with holds, and the misfits that they report.
 
 import beamfx { Area, Effect, Misfit, Registers, Rgb, Setting, Sheet, weave, width }
-import ./helpers { frame_of, holding, misfits_of, woven }
+import ./helpers { frame_of, holding, lines, misfits_of, woven }
 
 const red: Rgb = 0xff0000
 const blue: Rgb = 0x0000ff
@@ -93,6 +93,13 @@ test "of two clashes on one line, the leftmost is named, and then the lowest reg
   expect misfits_of(woven(effects)) == [("bar", 5, :clash(if left == 0 { "low" } else { "high" }))]
 }
 
+test "an effect that both clashes and fills the bus is reported for the clash" {
+  a = holding("a", [:color(0, 1)], lines(200, 200))
+  b = holding("b", List.filled_by(14, ink => Setting.color(u8(ink), 2)), lines(50, 239))
+  expect misfits_of(woven([a, b])) == [("b", 200, :clash("a"))]
+  expect misfits_of(woven([b])) == [("b", 50, :bus_full)]
+}
+
 test "effects may overlap if they agree, and one can clash with itself" {
   sky = holding("sky", [:color(0, blue)], Area { bottom: 120 })
   sea = holding("sea", [:color(0, blue)], Area { top: 100 })
@@ -124,6 +131,24 @@ test "effects that only fit together are accepted" {
   left = holding("left", [:color(0, red)], Area { right: 101 })
   right = holding("right", [:color(0, red)], Area { left: 101 })
   expect misfits_of(woven([left])).size == 1 and misfits_of(woven([left, right])).is_empty()
+}
+
+test "effects that only fit together are left out if a misfit comes between them" {
+  left = holding("left", [:color(0, 9)], Area { right: 101 })
+  right = holding("right", [:color(0, 9)], Area { left: 101 })
+  stray = holding("stray", [:color(1, 7)], Area { ..lines(200, 200), left: 3 })
+  expect misfits_of(woven([left, right, stray])) == [("stray", 200, :between_slots)]
+  expect misfits_of(woven([left, stray, right]))
+    == [("left", 0, :between_slots), ("stray", 200, :between_slots), ("right", 0, :between_slots)]
+}
+
+test "a list that's woven for a sheet doesn't set the color of an ink that's added later" {
+  var base = Registers {}, sheet = Sheet()
+  base.colors[1] = 0x30a040
+  list = weave([], base, sheet)
+  sheet.set(5, 5, 1)
+  expect frame_of(list, sheet)[5 * width + 5] == 0x000000
+  expect frame_of(weave([], base), sheet)[5 * width + 5] == 0x30a040
 }
 
 test "scrolling is refused if it would spoil an earlier effect" {

@@ -194,3 +194,25 @@ test "a value that comes again tints in its first place, but covers in its last"
   expect frame_of(woven([flag.as_tints(128)]).list).all(rgb => rgb == 0x400080)
   expect frame_of(woven([flag.as_covers()]).list).all(rgb => rgb == 0xff0000)
 }
+
+test "a hold that overlaps an earlier one makes a tint for each rectangle that's left of it" {
+  var shape = holding("shape", [:color(0, 5)], Area { ..lines(0, 9), right: 16 })
+  shape.hold(:color(0, 5), Area { ..lines(5, 14), left: 8, right: 24 })
+  shape.hold(:color(0, 5), Area { ..lines(2, 3), left: 2, right: 4 })
+  expect shape.as_tints(128).layers.map(layer => layer.area) == [
+    Area { ..lines(0, 9), right: 16 },
+    Area { ..lines(5, 9), left: 16, right: 24 },
+    Area { ..lines(10, 14), left: 8, right: 24 },
+  ]
+}
+
+test "the holds that don't become tints can still clash, and take the tints with them" {
+  var torn = holding("torn", [:scroll_x(0, 1)], lines(7, 239))
+  torn.hold(:scroll_x(0, 2), lines(9, 239))
+  torn.hold(:color(0, 0xffffff))
+  scene = woven([torn.as_tints(128)])
+  expect misfits_of(scene) == [("torn", 9, :clash("torn"))]
+  expect frame_of(scene.list).all(rgb => rgb == 0x000000)
+  expect scene.misfits[0].text()
+    == "torn doesn't fit on line 9: torn asks for another value in the same register"
+}
