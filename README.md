@@ -222,7 +222,7 @@ Measured with bench/main.stet, on one x86-64 core:
 
 Each misfit usually adds the cost of a few more weaves. It's also tried with each later effect that asks
 for something where it's stuck, mostly on just a line or two. These take about as long with a sheet as
-without, and bench/wipes.stet times them:
+without, and test/wipes.sh times them:
 
 | A stack of misfits | Weave |
 |-|-|
