@@ -128,7 +128,7 @@ pub fn decode(bytes: [u8]) -> List<Instruction> fails BadList {
 // that move changes no pixel, and lets the list be saved. A woven list already has that wait.
 pub fn encode_bank(list: [Instruction], size: Size) -> List<u8> fails CannotSave {
   claim never panics
-  claim if succeeds { result.size == size and bank.holds(result, list) }
+  claim if succeeds { result.size == size and bank.stores(result, list) }
   claim succeeds == (4 * list.size <= size and not bank.ends_in_black(list))
   claim if bank.ends_in_black(list) {
     fails :ends_like_filling
@@ -143,7 +143,7 @@ pub fn encode_bank(list: [Instruction], size: Size) -> List<u8> fails CannotSave
 pub fn decode_bank(bytes: [u8]) -> List<Instruction> fails BadList {
   claim never panics
   claim terminates
-  claim if succeeds { bank.holds(bytes, result) }
+  claim if succeeds { bank.stores(bytes, result) }
 
   bank.decode(bytes)
 }

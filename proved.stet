@@ -63,7 +63,7 @@ pub proof fn woven_list_survives_a_bank(
     beamfx.encode_bank(list, padded.size) returns bytes and beamfx.decode_bank(bytes) == list
   }
 
-  claim if bank.holds(padded, list) { beamfx.decode_bank(padded) == list }
+  claim if bank.stores(padded, list) { beamfx.decode_bank(padded) == list }
 }
 
 // With a wait at its end, any list can be saved in a bank that has room, and makes the same writes.

@@ -16,7 +16,7 @@ pub CannotSave is Shown {
 }
 
 // The bank is the words of the list's instructions, and then nothing but zero bytes.
-pub spec fn holds(bank: [u8], list: [Instruction]) -> Bool {
+pub spec fn stores(bank: [u8], list: [Instruction]) -> Bool {
   end = word_size * list.size
   end <= bank.size
     and instructions.stores(bank[..end], list)
@@ -35,7 +35,7 @@ pub fn ends_like_filling(list: [Instruction]) -> Bool {
 pub fn encode(list: [Instruction], size: Size) -> List<u8> fails CannotSave {
   claim never panics
   claim succeeds == (word_size * list.size <= size and not ends_in_black(list))
-  claim if succeeds { result.size == size and holds(result, list) }
+  claim if succeeds { result.size == size and stores(result, list) }
   claim if fails CannotSave(reason) {
     match reason {
       :too_small(needed) =>
@@ -57,9 +57,9 @@ pub fn encode(list: [Instruction], size: Size) -> List<u8> fails CannotSave {
 pub fn decode(bank: [u8]) -> List<Instruction> fails BadList {
   claim never panics
   claim terminates
-  claim if succeeds { holds(bank, result) and not ends_in_black(result) }
+  claim if succeeds { stores(bank, result) and not ends_in_black(result) }
   claim every saved: List<Instruction> {
-    if holds(bank, saved) and not ends_in_black(saved) { succeeds and result == saved }
+    if stores(bank, saved) and not ends_in_black(saved) { succeeds and result == saved }
   }
 
   last = bank.find_last_where(byte => byte != 0) else return []

@@ -13,7 +13,7 @@ pub data Area { left: Int = 0, top: Int = 0, right: Int = bus.width, bottom: Int
 
 pub fn Area.has(self, x: Int, y: Int) -> Bool { @left <= x < @right and @top <= y < @bottom }
 
-// Returns the part that's on the screen, if there is any.
+// Cuts off what reaches past the screen, and returns the visible part, if there is any.
 pub fn Area.on_screen(self) -> Area? {
   claim if result is some(part) {
     0 <= part.left < part.right <= bus.width and 0 <= part.top < part.bottom <= bus.height

@@ -50,7 +50,7 @@ internal fn Track.under(self, layers: [Layer], base: Setting) -> Track {
         continue
       }
 
-      span = by_line.first_span_over(Span { ..beneath, start })
+      span = by_line.first_layered_span(Span { ..beneath, start })
       layered.append(span) catch _ { panic("each span starts where the last one ended") }
       start = span.end
     }
@@ -96,7 +96,7 @@ spec fn ByLine.applied_to(self, beneath: Setting, pixel: Pixel) -> Setting {
 }
 
 // Applies the layers to the start of a span, for as long as that gives one value.
-fn ByLine.first_span_over(self, beneath: Span) -> Span {
+fn ByLine.first_layered_span(self, beneath: Span) -> Span {
   claim result.start == beneath.start and result.end <= beneath.end
   claim every pixel in result.start..result.end {
     result.setting == @applied_to(beneath.setting, pixel)
@@ -107,7 +107,41 @@ fn ByLine.first_span_over(self, beneath: Span) -> Span {
     return Span { ..beneath, end: min(beneath.end, @top * bus.width) }
   }
 
-  first_span_under(@lines.get(y) else return beneath, beneath)
+  first_layered_span_of_line(@lines.get(y) else return beneath, beneath)
+}
+
+// Does the same with one line's layers, as far as the next side of a layer or of the screen.
+fn first_layered_span_of_line(layers: [Layer], beneath: Span) -> Span {
+  proved require are_on_line(layers, beneath.start / bus.width)
+  claim result.start == beneath.start and result.end <= beneath.end
+  claim every pixel in result.start..result.end {
+    pixel / bus.width == beneath.start / bus.width
+      and result.setting == after_layers(layers, beneath.setting, pixel)
+  }
+
+  (x, y) = (beneath.start % bus.width, beneath.start / bus.width)
+  var setting = beneath.setting, right = bus.width
+  for done, layer in layers {
+    invariant x < right <= bus.width
+
+    // Each layer so far is over all of these pixels or none, so they have one value.
+    invariant every pixel in beneath.start..y * bus.width + right {
+      setting == after_layers(layers[..done], beneath.setting, pixel)
+    }
+
+    if layer.area.has(x, y) {
+      setting = layer.change.applied_to(setting)
+      right = min(right, layer.area.right)
+    } else if x < layer.area.left {
+      right = min(right, layer.area.left)
+    }
+  }
+
+  Span { setting, start: beneath.start, end: min(y * bus.width + right, beneath.end) }
+}
+
+spec fn are_on_line(layers: [Layer], y: Int) -> Bool {
+  every layer in layers { layer.area.top <= y < layer.area.bottom }
 }
 
 // A line with fewer layers than this is as quick to work out as to copy.
@@ -166,38 +200,4 @@ fn Track.copy_line_above(edit self, y: Row) {
     moved = Span { ..span, start: span.start + bus.width, end: span.end + bus.width }
     @append(moved) catch _ { panic("the spans are in order") }
   }
-}
-
-spec fn are_on_line(layers: [Layer], y: Int) -> Bool {
-  every layer in layers { layer.area.top <= y < layer.area.bottom }
-}
-
-// Applies the layers to the start of a span, as far as the next side of a layer or of the screen.
-fn first_span_under(layers: [Layer], beneath: Span) -> Span {
-  proved require are_on_line(layers, beneath.start / bus.width)
-  claim result.start == beneath.start and result.end <= beneath.end
-  claim every pixel in result.start..result.end {
-    pixel / bus.width == beneath.start / bus.width
-      and result.setting == after_layers(layers, beneath.setting, pixel)
-  }
-
-  (x, y) = (beneath.start % bus.width, beneath.start / bus.width)
-  var setting = beneath.setting, right = bus.width
-  for done, layer in layers {
-    invariant x < right <= bus.width
-
-    // Each layer so far is over all of these pixels or none, so they have one value.
-    invariant every pixel in beneath.start..y * bus.width + right {
-      setting == after_layers(layers[..done], beneath.setting, pixel)
-    }
-
-    if layer.area.has(x, y) {
-      setting = layer.change.applied_to(setting)
-      right = min(right, layer.area.right)
-    } else if x < layer.area.left {
-      right = min(right, layer.area.left)
-    }
-  }
-
-  Span { setting, start: beneath.start, end: min(y * bus.width + right, beneath.end) }
 }

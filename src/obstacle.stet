@@ -6,7 +6,7 @@ part of weaver
 // further effects can carry on from there.
 type Obstacle = clash(Register, bus.Pixel) | missed(Missed, Plan)
 
-spec fn Obstacle.is_on_screen(self) -> Bool {
+spec fn Obstacle.has_line_to_report(self) -> Bool {
   if self is :missed(missed, _) { missed.deadline >= bus.turns_seen_by(0) } else { true }
 }
 
@@ -97,7 +97,7 @@ spec fn Plan.is_untouched_by(self, missed: Missed, effects: [Effect]) -> Bool {
 
 fn Obstacle.explain(self, effects: [Effect], index: Size, kept: [Size]) -> Misfit {
   require index < effects.size
-  proved require @is_on_screen()
+  proved require @has_line_to_report()
   claim result.index == index and result.name == effects[index].name
   claim 0 <= result.line < bus.height
 

@@ -190,18 +190,18 @@ spec fn PixelSet.is_empty(self) -> Bool {
   }
 }
 
-spec fn Area.is_on_screen(self) -> Bool {
+spec fn Area.is_wholly_visible(self) -> Bool {
   0 <= @left < @right <= bus.width and 0 <= @top < @bottom <= bus.height
 }
 
 fn PixelSet.row(self, area: Area, y: Int) -> [Bool] {
-  proved require area.is_on_screen() and area.top <= y < area.bottom
+  proved require area.is_wholly_visible() and area.top <= y < area.bottom
 
   @is_in[y * bus.width + area.left..y * bus.width + area.right]
 }
 
 fn PixelSet.set(edit self, area: Area, is_in: Bool) {
-  proved require area.is_on_screen()
+  proved require area.is_wholly_visible()
   claim every x in 0..bus.width {
     every y in 0..bus.height {
       @has(x, y) == if area.has(x, y) { is_in } else { (old self).has(x, y) }
@@ -220,7 +220,7 @@ fn PixelSet.set(edit self, area: Area, is_in: Bool) {
 }
 
 fn PixelSet.has_any(self, area: Area) -> Bool {
-  proved require area.is_on_screen()
+  proved require area.is_wholly_visible()
   claim result or every x in area.left..area.right {
     every y in area.top..area.bottom { not @has(x, y) }
   }
@@ -234,7 +234,7 @@ fn PixelSet.has_any(self, area: Area) -> Bool {
 
 // Divides the area's other pixels into areas that don't overlap.
 fn PixelSet.gaps_in(self, area: Area) -> List<Area> {
-  proved require area.is_on_screen()
+  proved require area.is_wholly_visible()
   claim every x in 0..bus.width {
     every y in 0..bus.height {
       times_covered(result, x, y) == Int(area.has(x, y) and not @has(x, y))
@@ -266,7 +266,7 @@ fn PixelSet.gaps_in(self, area: Area) -> List<Area> {
 
 // Returns the parts of a band whose columns aren't taken.
 fn gaps_across(band: Area, is_taken: [Bool]) -> List<Area> {
-  proved require band.is_on_screen() and is_taken.size == band.right - band.left
+  proved require band.is_wholly_visible() and is_taken.size == band.right - band.left
   claim every x in 0..bus.width {
     every y in 0..bus.height {
       times_covered(result, x, y) == Int(band.has(x, y) and not is_taken[x - band.left])

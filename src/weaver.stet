@@ -212,7 +212,7 @@ fn Plan.with_next_run(
 
   claim if succeeds { result.0.is_sound(base, sheet) and result.0.is_booked() }
 
-  claim if fails obstacle { obstacle.is_on_screen() }
+  claim if fails obstacle { obstacle.has_line_to_report() }
   claim if fails {
     every end in 1..=effects.size { not promise.can_fit(@effects + effects[..end], base, sheet) }
   }
@@ -292,7 +292,7 @@ fn Plan.extended(self, effects: [Effect], base: Registers, sheet: read Sheet?) -
 
   claim if succeeds { result.is_sound(base, sheet) }
   claim if fails obstacle { obstacle.stops(@effects + effects, base, sheet) }
-  claim if fails obstacle { obstacle.is_on_screen() }
+  claim if fails obstacle { obstacle.has_line_to_report() }
 
   unbooked = @with_jobs_for(effects, base, sheet)
   bookings = book_all(unbooked.jobs) catch missed {
