@@ -66,8 +66,12 @@ pub fn Effect.layer(edit self, change: Change, area: Area = Area {}) {
   @layers.push(Layer { change, area })
 }
 
-// Returns the effect with its holds turned into covers.
-pub fn Effect.as_covers(self) -> Effect { @with_holds_as_layers(setting => Change.cover(setting)) }
+// Returns the effect with its holds turned into covers, beneath its own layers.
+pub fn Effect.as_covers(self) -> Effect {
+  var layers = @holds.map(hold => Layer { change: :cover(hold.setting), area: hold.area })
+  layers.extend(@layers)
+  Effect { name: @name, layers }
+}
 
 // Returns the effect with its scroll holds turned into shifts by their values. Where holds that
 // agree overlap, only the first applies.
@@ -103,24 +107,19 @@ pub fn Effect.as_tints(self, strength: Strength) -> Effect {
 // Besides the original's own layers, the change applies once at each pixel where the original holds
 // the setting, however many of its holds do, and at no other.
 pub spec fn Effect.applies_once(self, original: Effect, setting: Setting, change: Change) -> Bool {
-  every x in 0..bus.width {
-    every y in 0..bus.height {
-      times_applied(@layers, change, x, y)
-        == times_applied(original.layers, change, x, y)
-          + Int(is_held(original.holds, setting, x, y))
-    }
+  every pixel: Pixel {
+    times_applied(@layers, change, pixel)
+      == times_applied(original.layers, change, pixel)
+        + Int(any_hold_asks(original.holds, setting, pixel))
   }
 }
 
-pub spec fn times_applied(layers: [Layer], change: Change, x: Int, y: Int) -> Int {
-  layers.count(layer => layer.change == change and layer.area.has(x, y))
+pub spec fn times_applied(layers: [Layer], change: Change, pixel: Pixel) -> Int {
+  layers.count(layer => layer.change == change and layer.is_over(pixel))
 }
 
-pub spec fn is_held(holds: [Hold], setting: Setting, x: Int, y: Int) -> Bool {
-  any hold in holds { hold.setting == setting and hold.area.has(x, y) }
-}
-
-// The holds were beneath the effect's own layers, so the new layers go there too.
+// Turns each hold that has a change into layers, which go where the holds were: beneath the
+// effect's own. Shifts and tints add up, so a hold first loses the parts that only repeat another.
 fn Effect.with_holds_as_layers(self, change_for: pure fn(Setting) -> Change?) -> Effect {
   proved require every first: Setting {
     every second: Setting {
@@ -129,26 +128,14 @@ fn Effect.with_holds_as_layers(self, change_for: pure fn(Setting) -> Change?) ->
   }
 
   claim every setting: Setting {
-    if change_for(setting) is some(change) and change is not :cover(_) {
-      result.applies_once(self, setting, change)
-    }
+    if change_for(setting) is some(change) { result.applies_once(self, setting, change) }
   }
 
-  // Shifts and tints add up, where the holds didn't. Covers are left whole, so the last one shows.
-  trimmed =
-    trim_repeats(@holds, setting => change_for(setting) is some(change) and change is not :cover(_))
-
+  trimmed = trim_repeats(@holds, setting => change_for(setting) is not none)
   var effect = Effect { name: @name }
   for index, hold in @holds {
     invariant every setting: Setting {
-      if change_for(setting) is some(change) and change is not :cover(_) {
-        every x in 0..bus.width {
-          every y in 0..bus.height {
-            times_applied(effect.layers, change, x, y)
-              == Int(is_held(@holds[..index], setting, x, y))
-          }
-        }
-      }
+      if change_for(setting) is some(change) { effect.stands_for(@holds[..index], setting, change) }
     }
 
     change = change_for(hold.setting) else {
@@ -156,28 +143,37 @@ fn Effect.with_holds_as_layers(self, change_for: pure fn(Setting) -> Change?) ->
       continue
     }
 
-    if trimmed.get(index) is some(parts) {
-      spec before = effect.layers
-      for done, area in parts {
-        invariant every each: Change {
-          every x in 0..bus.width {
-            every y in 0..bus.height {
-              times_applied(effect.layers, each, x, y)
-                == times_applied(before, each, x, y)
-                  + if each == change { times_covered(parts[..done], x, y) } else { 0 }
-            }
-          }
-        }
-
-        effect.layer(change, area)
-      }
-    } else {
-      effect.layer(change, hold.area)
+    match trimmed.get(index) {
+      some(parts) => effect.layer_each(change, parts)
+      none => effect.layer(change, hold.area)
     }
   }
 
   effect.layers.extend(@layers)
   effect
+}
+
+// The effect's layers make the change once wherever these holds have the setting, and nowhere else.
+spec fn Effect.stands_for(self, holds: [Hold], setting: Setting, change: Change) -> Bool {
+  every pixel: Pixel {
+    times_applied(@layers, change, pixel) == Int(any_hold_asks(holds, setting, pixel))
+  }
+}
+
+fn Effect.layer_each(edit self, change: Change, areas: [Area]) {
+  claim every each: Change {
+    every pixel: Pixel {
+      times_applied(@layers, each, pixel)
+        == times_applied(old @layers, each, pixel)
+          + if each == change {
+            times_covered(areas, pixel % bus.width, pixel / bus.width)
+          } else {
+            0
+          }
+    }
+  }
+
+  for area in areas { @layer(change, area) }
 }
 
 pub spec fn Hold.asks(self, setting: Setting, pixel: Pixel) -> Bool {

@@ -2,7 +2,8 @@
 
 part of effect
 
-// The indexes of some holds, each with the parts of its area that are left.
+// By a hold's index, the parts of its area that are left. A hold that isn't in the map is whole,
+// and one whose list is empty has nothing left.
 type Trimmed = Map<Size, List<Area>>
 
 spec fn times_covered(areas: [Area], x: Int, y: Int) -> Int { areas.count(area => area.has(x, y)) }
@@ -169,6 +170,8 @@ spec fn is_before(first: Area, second: Area) -> Bool {
     or (first.top == second.top and first.bottom == second.bottom and first.right <= second.left)
 }
 
+// Orders settings by register and then by value. A value has at most 24 bits, so no two settings
+// share a key.
 fn sort_key(setting: Setting) -> Int { (setting.register() << 24) + setting.value() }
 
 // Some of the screen's pixels.
