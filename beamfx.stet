@@ -89,8 +89,8 @@ pub fn weave_what_fits(effects: [Effect], base: Registers, sheet: read Sheet? = 
     weaver.had_to_go(misfit.index, effects, result.misfits, base, sheet)
   }
 
-  // So if the first few effects fit, nothing that comes after them can push one out.
-  claim if promise.can_fit(effects, base, sheet) { result.misfits.is_empty() }
+  // So if the first few effects fit, nothing that comes after them can push one out. If they all
+  // fit, there's no misfit.
   claim every count in 0..=effects.size {
     if promise.can_fit(effects[..count], base, sheet) {
       every misfit in result.misfits { misfit.index >= count }

@@ -39,6 +39,16 @@ pub spec fn can_fit(effects: [Effect], base: Registers, sheet: read Sheet?) -> B
   all_agree(effects, base) and any list: List<Instruction> { delivers(list, effects, base, sheet) }
 }
 
+// No run that begins with the first of these effects can fit beside those that are kept.
+pub spec fn no_run_fits(
+  kept: [Effect],
+  effects: [Effect],
+  base: Registers,
+  sheet: read Sheet?,
+) -> Bool {
+  every count in 1..=effects.size { not can_fit(kept + effects[..count], base, sheet) }
+}
+
 // No hold is overruled by another, so `beneath_layers` has what each one asks for.
 pub spec fn all_agree(effects: [Effect], base: Registers) -> Bool {
   every pixel: Pixel {

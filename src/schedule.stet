@@ -64,29 +64,35 @@ pub spec fn is_in_order(bookings: [Booking]) -> Bool {
   }
 }
 
-// A stretch of turns, `start..deadline`, that holds the whole windows of more jobs than it has
-// turns. If it has no turns at all, a job couldn't be done even on an idle bus.
-pub data Missed { start: TurnCount, deadline: TurnCount }
+// The turns `start..deadline`. A stretch is *overloaded* if it has the whole windows of more jobs
+// than it has turns. If it has no turns at all, that's a job which couldn't be done even on an idle
+// bus.
+pub data Stretch { start: TurnCount, deadline: TurnCount }
+
+// The pixel is drawn during the stretch, or at either end of it.
+pub spec fn Stretch.draws(self, pixel: Pixel) -> Bool {
+  @start <= bus.turns_seen_by(pixel) <= @deadline
+}
 
 // Counts the jobs whose windows lie within the turns `start..end`.
 pub spec fn count_within(jobs: [Job], start: Int, end: Int) -> Int {
   jobs.count(job => start <= job.opens and job.closes <= end)
 }
 
-// The stretch has to hold more jobs than it has turns, so no schedule exists.
-pub spec fn overload(jobs: [Job], start: Int, end: Int) -> Bool {
+// The jobs overload the turns `start..end`, so no schedule exists.
+pub spec fn are_too_many(jobs: [Job], start: Int, end: Int) -> Bool {
   count_within(jobs, start, end) > max(end - start, 0)
 }
 
-pub fn Missed.applies_to(self, jobs: [Job]) -> Bool {
-  claim result == overload(jobs, @start, @deadline)
+pub fn Stretch.is_overloaded_by(self, jobs: [Job]) -> Bool {
+  claim result == are_too_many(jobs, @start, @deadline)
 
   jobs.count(job => @start <= job.opens and job.closes <= @deadline) > max(@deadline - @start, 0)
 }
 
 // No stretch that ends at this deadline is overloaded.
 spec fn have_room(jobs: [Job], deadline: Int) -> Bool {
-  every start: TurnCount { not overload(jobs, start, deadline) }
+  every start: TurnCount { not are_too_many(jobs, start, deadline) }
 }
 
 spec fn count_due(jobs: [Job], deadline: Int) -> Int { jobs.count(job => job.closes <= deadline) }
@@ -98,7 +104,7 @@ spec fn can_wait_until(jobs: [Job], turn: Int, deadline: Int) -> Bool {
 
 // If the jobs can't all be booked, it fails with the shortest stretch up to the first deadline that
 // can't be met.
-pub fn book(take jobs: List<Job>) -> List<Booking> fails Missed {
+pub fn book(take jobs: List<Job>) -> List<Booking> fails Stretch {
   // Each job is booked exactly once, in a turn of its own that's within its window.
   claim if succeeds { is_permutation(result.map(booking => booking.job), old jobs) }
   claim if succeeds { is_in_order(result) }
@@ -106,8 +112,8 @@ pub fn book(take jobs: List<Job>) -> List<Booking> fails Missed {
     every booking in result { booking.is_in_window() }
   }
 
-  claim if fails Missed { start, deadline } { overload(old jobs, start, deadline) }
-  claim if fails Missed { start, deadline } {
+  claim if fails Stretch { start, deadline } { are_too_many(old jobs, start, deadline) }
+  claim if fails Stretch { start, deadline } {
     (old jobs).any(job => job.opens == start) and (old jobs).any(job => job.closes == deadline)
   }
 
@@ -158,7 +164,7 @@ pub fn book(take jobs: List<Job>) -> List<Booking> fails Missed {
     }
 
     if job.closes <= turn {
-      fail Missed { start: start_of_overload(jobs, job.closes), deadline: job.closes }
+      fail Stretch { start: start_of_overloaded_stretch(jobs, job.closes), deadline: job.closes }
     }
 
     bookings.push(Booking { job, turn })
@@ -172,13 +178,13 @@ fn closes_sooner(a: Job, b: Job) -> Bool { a.closes < b.closes }
 
 // Finds the latest turn from which there are too many jobs for this deadline. The jobs are in the
 // order that they open.
-fn start_of_overload(jobs: [Job], deadline: TurnCount) -> TurnCount {
+fn start_of_overloaded_stretch(jobs: [Job], deadline: TurnCount) -> TurnCount {
   proved require every j in 0..jobs.size {
     every i in 0..j { jobs[i].opens <= jobs[j].opens }
   }
 
   proved require not have_room(jobs, deadline)
-  claim overload(jobs, result, deadline) and jobs.any(job => job.opens == result)
+  claim are_too_many(jobs, result, deadline) and jobs.any(job => job.opens == result)
 
   var due = 0
   for i, job in reverse jobs {

@@ -14,12 +14,12 @@ fn turns_for(windows: [(Int, Int)]) -> List<Int> {
 
 // By Hall's theorem, the jobs fit unless some stretch holds more whole windows than it has turns.
 // This finds the one that ends first, and of those the shortest.
-fn first_overload(jobs: [Job]) -> Missed? {
+fn first_overloaded_stretch(jobs: [Job]) -> Stretch? {
   starts = jobs.map(job => job.opens).sorted()
   for deadline in jobs.map(job => job.closes).sorted() {
     for _, start in reverse starts {
       inside = jobs.count(job => job.opens >= start and job.closes <= deadline)
-      if start <= deadline and inside > deadline - start { return Missed { start, deadline } }
+      if start <= deadline and inside > deadline - start { return Stretch { start, deadline } }
     }
   }
 
@@ -40,13 +40,13 @@ test "writes that can open the frame need no wait" {
 }
 
 test "an empty window is told apart from a crowded one" {
-  expect turns_for([(5, 6), (5, 6)]) fails Missed { start: 5, deadline: 6 }
-  expect turns_for([(5, 6), (6, 6)]) fails Missed { start: 6, deadline: 6 }
+  expect turns_for([(5, 6), (5, 6)]) fails Stretch { start: 5, deadline: 6 }
+  expect turns_for([(5, 6), (6, 6)]) fails Stretch { start: 6, deadline: 6 }
 }
 
 test "every turn of the frame can be used, and no more" {
   expect turns_for(List.filled(14_504, (0, 14_504))).size == 14_504
-  expect turns_for(List.filled(14_505, (0, 14_504))) fails Missed { start: 0, deadline: 14_504 }
+  expect turns_for(List.filled(14_505, (0, 14_504))) fails Stretch { start: 0, deadline: 14_504 }
 }
 
 test "jobs are booked if they can be, and the list makes each in its turn" (seed: u32) {
@@ -60,8 +60,8 @@ test "jobs are booked if they can be, and the list makes each in its turn" (seed
   }
 
   jobs = jobs_in(windows)
-  bookings = book(jobs) catch missed {
-    expect first_overload(jobs) == missed
+  bookings = book(jobs) catch stretch {
+    expect first_overloaded_stretch(jobs) == stretch
     return
   }
 

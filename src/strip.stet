@@ -19,13 +19,13 @@ spec fn Strip.is_sound(self, base: Registers, sheet: read Sheet?) -> Bool {
 }
 
 // The strip has too many jobs for the stretch, and all the pixels that are drawn during it.
-spec fn Strip.is_overloaded(self, missed: Missed) -> Bool {
-  @plan.is_overloaded(missed) and is_within(missed, @rows)
+spec fn Strip.is_overloaded(self, stretch: Stretch) -> Bool {
+  @plan.is_overloaded(stretch) and is_within(stretch, @rows)
 }
 
-spec fn is_within(missed: Missed, rows: Rows) -> Bool {
+spec fn is_within(stretch: Stretch, rows: Rows) -> Bool {
   every pixel: bus.Pixel {
-    if missed.start <= bus.turns_seen_by(pixel) <= missed.deadline { rows.has(pixel) }
+    if stretch.draws(pixel) { rows.has(pixel) }
   }
 }
 
@@ -33,44 +33,49 @@ spec fn is_within(missed: Missed, rows: Rows) -> Bool {
 // none if no number of them would do. `hint` is the line to look at once the stretch has cleared.
 fn Plan.shortest_hopeful_run(
   self,
-  stuck: Missed,
+  first: Stretch,
   effects: [Effect],
   edit hint: Row,
   base: Registers,
   sheet: read Sheet?,
 ) -> Size? {
-  proved require @is_stuck(stuck, base, sheet)
+  proved require @is_stuck(first, base, sheet)
   claim if result is some(count) { 1 <= count <= effects.size }
-  claim none_fits(@effects, effects, result else effects.size + 1, base, sheet)
+  claim no_run_fits(
+    @effects,
+    if result is some(count) { effects[..count - 1] } else { effects },
+    base,
+    sheet,
+  )
 
-  proof runs_without_help_stay_stuck(self, stuck, self, effects, 0, base, sheet)
-  var count = 1 + try @find_help(stuck, effects)
+  proof runs_without_help_stay_stuck(self, first, self, effects, 0, base, sheet)
+  var count = 1 + try @find_help(first, effects)
 
   // A strip wouldn't show a clash on other lines, which settles a stack of rivals at once.
   _ = merge_tracks(@held, track.spans_by_register(effects[..count])) catch _ { return count }
 
-  var strip = @strip(rows_of(stuck)), missed = stuck, tried = 0
+  var strip = @strip(rows_of(first)), stretch = first, tried = 0
   proof part_stands_for_whole(strip, self, base, sheet)
   loop {
     decreases effects.size - count
     invariant strip.effects == @effects + effects[..tried] and strip.is_sound(base, sheet)
-    invariant is_within(missed, strip.rows)
+    invariant is_within(stretch, strip.rows)
 
     // Every shorter run has been ruled out.
-    invariant none_fits(@effects, effects, count, base, sheet)
+    invariant no_run_fits(@effects, effects[..count - 1], base, sheet)
 
     strip = strip.extended(effects[tried..count], base, sheet) else return count
-    if strip.find_overload(missed) is some(next) {
-      missed = next
+    if strip.find_overloaded_stretch(stretch) is some(next) {
+      stretch = next
     } else {
-      (strip, missed) =
+      (strip, stretch) =
         @find_stuck_strip(effects[..count], edit hint, base, sheet) else return count
     }
 
-    proof overload_stops_every_list(strip.plan, missed, base, sheet)
-    proof runs_without_help_stay_stuck(strip.plan, missed, self, effects, count, base, sheet)
+    proof too_many_jobs_stop_every_list(strip.plan, stretch, base, sheet)
+    proof runs_without_help_stay_stuck(strip.plan, stretch, self, effects, count, base, sheet)
     tried = count
-    count += 1 + try strip.plan.find_help(missed, effects[count..])
+    count += 1 + try strip.plan.find_help(stretch, effects[count..])
   }
 }
 
@@ -86,19 +91,19 @@ fn Plan.find_stuck_strip(
   edit hint: Row,
   base: Registers,
   sheet: read Sheet?,
-) -> (Strip, Missed)? {
+) -> (Strip, Stretch)? {
   proved require @is_sound(base, sheet)
-  claim if result is some((strip, missed)) {
+  claim if result is some((strip, stretch)) {
     strip.effects == @effects + effects
       and strip.is_sound(base, sheet)
-      and strip.is_overloaded(missed)
+      and strip.is_overloaded(stretch)
   }
 
   for _ in 0..min(effects.size, bus.height) {
     before = @strip(Rows { top: hint, bottom: min(hint + 2, bus.height) })
     proof part_stands_for_whole(before, self, base, sheet)
     strip = try before.extended(effects, base, sheet)
-    if strip.find_overload(none) is some(missed) { return (strip, missed) }
+    if strip.find_overloaded_stretch(none) is some(stretch) { return (strip, stretch) }
     hint = (hint + scattering_step) % bus.height
   }
 
@@ -106,11 +111,11 @@ fn Plan.find_stuck_strip(
 }
 
 // The lines that are drawn during a stretch.
-fn rows_of(missed: Missed) -> Rows {
-  claim is_within(missed, result)
+fn rows_of(stretch: Stretch) -> Rows {
+  claim is_within(stretch, result)
 
-  top = bus.first_to_see(missed.start) / bus.width
-  Rows { top, bottom: max(bus.first_to_see(missed.deadline + 1).ceil_div(bus.width), top + 1) }
+  top = bus.first_to_see(stretch.start) / bus.width
+  Rows { top, bottom: max(bus.first_to_see(stretch.deadline + 1).ceil_div(bus.width), top + 1) }
 }
 
 fn Plan.strip(self, rows: Rows) -> Strip {
@@ -226,22 +231,22 @@ fn Strip.new_part_of(self, effects: [Effect]) -> Effect {
 
 // Keeps to `suspect` while that's overloaded. Moving on to a stretch that the help brought with it
 // could lead through all the effects, and again for the next misfit.
-fn Strip.find_overload(self, suspect: Missed?) -> Missed? {
+fn Strip.find_overloaded_stretch(self, suspect: Stretch?) -> Stretch? {
   proved require @plan.dependence is not none
-  proved require if suspect is some(missed) { is_within(missed, @rows) } else { true }
-  claim if result is some(missed) { @is_overloaded(missed) }
+  proved require if suspect is some(stretch) { is_within(stretch, @rows) } else { true }
+  claim if result is some(stretch) { @is_overloaded(stretch) }
 
   // The jobs that cross the strip's top or bottom may come only from cutting it out.
   (first, last) = (bus.turns_seen_by(@rows.start()), bus.turns_seen_by(@rows.end() - 1))
   var jobs = @plan.jobs.flat_map(some_jobs => some_jobs.value)
   proof joined_jobs_are_flat(@plan.jobs)
   jobs.retain(job => first <= job.opens and job.closes <= last)
-  prove every missed: Missed {
-    schedule.count_within(jobs, missed.start, missed.deadline)
-      <= schedule.count_within(joined(@plan.jobs), missed.start, missed.deadline)
+  prove every stretch: Stretch {
+    schedule.count_within(jobs, stretch.start, stretch.deadline)
+      <= schedule.count_within(joined(@plan.jobs), stretch.start, stretch.deadline)
   }
 
-  if suspect is some(missed) and missed.applies_to(jobs) { return missed }
-  _ = schedule.book(jobs) catch missed { return missed }
+  if suspect is some(stretch) and stretch.is_overloaded_by(jobs) { return stretch }
+  _ = schedule.book(jobs) catch stretch { return stretch }
   none
 }

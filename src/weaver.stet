@@ -8,8 +8,8 @@ import ./dependence { Dependence }
 import ./effect { Effect, Layer, after_layers, layers_of }
 import ./instructions { Instruction }
 import ./processor
-import ./promise
-import ./schedule { Booking, Job, Missed }
+import ./promise { no_run_fits }
+import ./schedule { Booking, Job, Stretch }
 import ./track { Track }
 import ./video { Register, Registers, Setting, Sheet }
 
@@ -213,9 +213,7 @@ fn Plan.with_next_run(
   claim if succeeds { result.0.is_sound(base, sheet) and result.0.is_booked() }
 
   claim if fails obstacle { obstacle.has_line_to_report() }
-  claim if fails {
-    every end in 1..=effects.size { not promise.can_fit(@effects + effects[..end], base, sheet) }
-  }
+  claim if fails { no_run_fits(@effects, effects, base, sheet) }
 
   // Each try costs about as much as a whole frame, so it starts with a batch, and halves that.
   var count = batch_size.clamp(1, effects.size)
@@ -253,7 +251,7 @@ fn Plan.with_longer_run(
       and plan.is_sound(base, sheet)
       and plan.is_booked()
   } else {
-    every end in 1..=effects.size { not promise.can_fit(@effects + effects[..end], base, sheet) }
+    no_run_fits(@effects, effects, base, sheet)
   }
 
   var count = 1, obstacle = alone
@@ -263,18 +261,18 @@ fn Plan.with_longer_run(
     // The obstacle stops this run, and no shorter one fits.
     invariant 1 <= count <= effects.size
       and obstacle.stops(@effects + effects[..count], base, sheet)
-      and every end in 1..count { not promise.can_fit(@effects + effects[..end], base, sheet) }
+      and no_run_fits(@effects, effects[..count - 1], base, sheet)
 
     spec run = @effects + effects[..count]
 
     // Nothing clears a clash.
-    :missed(missed, unbooked) = obstacle else {
+    :stuck(stretch, unbooked) = obstacle else {
       proof clash_stays(run, effects[count..], base, sheet)
       return none
     }
 
     tried = count
-    count += try unbooked.shortest_hopeful_run(missed, effects[count..], edit hint, base, sheet)
+    count += try unbooked.shortest_hopeful_run(stretch, effects[count..], edit hint, base, sheet)
     plan = unbooked.extended(effects[tried..count], base, sheet) catch next {
       obstacle = next
       continue
@@ -295,9 +293,9 @@ fn Plan.extended(self, effects: [Effect], base: Registers, sheet: read Sheet?) -
   claim if fails obstacle { obstacle.has_line_to_report() }
 
   unbooked = @with_jobs_for(effects, base, sheet)
-  bookings = book_all(unbooked.jobs) catch missed {
-    proof overload_stops_every_list(unbooked, missed, base, sheet)
-    fail :missed(missed, unbooked)
+  bookings = book_all(unbooked.jobs) catch stretch {
+    proof too_many_jobs_stop_every_list(unbooked, stretch, base, sheet)
+    fail :stuck(stretch, unbooked)
   }
 
   Plan { ..unbooked, bookings }
@@ -402,7 +400,7 @@ fn any_changes(layers: [Layer], register: Register) -> Bool {
 }
 
 // Books the jobs of all the registers together.
-fn book_all(jobs: [Frozen<List<Job>>]) -> List<Booking> fails Missed {
+fn book_all(jobs: [Frozen<List<Job>>]) -> List<Booking> fails Stretch {
   proved require every register, some_jobs in jobs {
     every job in some_jobs { job.setting.register() == register }
   }
@@ -412,13 +410,13 @@ fn book_all(jobs: [Frozen<List<Job>>]) -> List<Booking> fails Missed {
     every register, some_jobs in jobs { schedule.carry_out(result, some_jobs, register) }
   }
 
-  claim if fails missed {
-    schedule.overload(joined(jobs), missed.start, missed.deadline)
+  claim if fails stretch {
+    schedule.are_too_many(joined(jobs), stretch.start, stretch.deadline)
   }
 
-  claim if fails missed {
+  claim if fails stretch {
     any some_jobs in jobs {
-      any job in some_jobs { job.closes <= missed.deadline }
+      any job in some_jobs { job.closes <= stretch.deadline }
     }
   }
 
@@ -440,14 +438,14 @@ fn book_all(jobs: [Frozen<List<Job>>]) -> List<Booking> fails Missed {
 }
 
 // The list does all the jobs whose windows lie within the stretch.
-spec fn are_all_done_by(jobs: [Frozen<List<Job>>], list: [Instruction], missed: Missed) -> Bool {
+spec fn are_all_done_by(jobs: [Frozen<List<Job>>], list: [Instruction], stretch: Stretch) -> Bool {
   every register, some_jobs in jobs {
     schedule.are_done_by(
       some_jobs,
       register,
       processor.writes_of(list),
-      missed.start,
-      missed.deadline,
+      stretch.start,
+      stretch.deadline,
     )
   }
 }

@@ -237,10 +237,10 @@ test "the layered scenes have misfits of every kind, and effects that a lid save
 const ink_0_at_1: Setting = :color(0, 1)
 
 // The stretch that some effects overload, and their plan.
-fn stuck_with(effects: [Effect]) -> (Missed, Plan) {
+fn stuck_with(effects: [Effect]) -> (Stretch, Plan) {
   _ = Plan.blank().extended(effects, Registers {}, none) catch obstacle {
-    :missed(missed, plan) = obstacle else panic("they clash")
-    return (missed, plan)
+    :stuck(stretch, plan) = obstacle else panic("they clash")
+    return (stretch, plan)
   }
 
   panic("they fit")
@@ -257,34 +257,34 @@ test "a misfit is tried again only with an effect that asks for something new wh
   ].map(area => holding("no help", [ink_0_at_1], area))
 
   help = holding("help", [ink_0_at_1], Area { left: 96, right: 100 })
-  (missed, plan) = stuck_with([holding("pane", [ink_0_at_1], pane)])
-  expect plan.find_help(missed, no_help) is none
-  expect plan.find_help(missed, no_help + [help]) == no_help.size
+  (stretch, plan) = stuck_with([holding("pane", [ink_0_at_1], pane)])
+  expect plan.find_help(stretch, no_help) is none
+  expect plan.find_help(stretch, no_help + [help]) == no_help.size
 }
 
 fn covering(area: Area) -> Effect { layering("cover", :cover(ink_0_at_1), area) }
 
 test "a misfit is tried again only with a layer that reaches where it's stuck" {
-  (missed, plan) = stuck_with([covering(Area { left: 100, right: 200, top: 30 })])
+  (stretch, plan) = stuck_with([covering(Area { left: 100, right: 200, top: 30 })])
   elsewhere = [Area { right: 96 }, Area { left: 104 }, Area { bottom: 30 }, Area { top: 31 }]
-  expect plan.find_help(missed, elsewhere.map(covering)) is none
-  expect plan.find_help(missed, [covering(each(Area { right: 97 }, Area { left: 103 }))]) == 0
+  expect plan.find_help(stretch, elsewhere.map(covering)) is none
+  expect plan.find_help(stretch, [covering(each(Area { right: 97 }, Area { left: 103 }))]) == 0
 }
 
 test "a stretch that's still overloaded stays the obstacle, though an earlier one is too" {
   late = holding("late", [ink_0_at_1], Area { left: 100 })
   early = holding("early", [ink_0_at_1], Area { left: 3, right: 16 })
   (suspect, _) = stuck_with([late])
-  expect overload_on_top_line([late, early], none) is some(first)
+  expect stretch_on_top_line([late, early], none) is some(first)
     and first.deadline < suspect.deadline
-  expect overload_on_top_line([late, early], suspect) == suspect
-  expect overload_on_top_line([early], suspect) is some(other) and other != suspect
+  expect stretch_on_top_line([late, early], suspect) == suspect
+  expect stretch_on_top_line([early], suspect) is some(other) and other != suspect
 }
 
-fn overload_on_top_line(effects: [Effect], suspect: Missed?) -> Missed? {
+fn stretch_on_top_line(effects: [Effect], suspect: Stretch?) -> Stretch? {
   blank = Plan.blank().strip(Rows { top: 0, bottom: 1 })
   strip = blank.extended(effects, Registers {}, none) else panic("they clash")
-  strip.find_overload(suspect)
+  strip.find_overloaded_stretch(suspect)
 }
 
 test "the crowded scenes have runs of misfits, and long runs between them" {

@@ -55,7 +55,7 @@ proof fn both_still_ask_the_same(
 // runs are then stuck too, until one has help.
 proof fn runs_without_help_stay_stuck(
   plan: Plan,
-  missed: Missed,
+  stretch: Stretch,
   whole: Plan,
   others: [Effect],
   count: Size,
@@ -64,30 +64,28 @@ proof fn runs_without_help_stay_stuck(
 ) {
   spec first = whole.effects
 
-  require count <= others.size, none_fits(first, others, count, base, sheet)
-  require plan.is_stuck(missed, base, sheet)
+  require count <= others.size, no_run_fits(first, others[..max(count - 1, 0)], base, sheet)
+  require plan.is_stuck(stretch, base, sheet)
   require every pixel: bus.Pixel {
-    if missed.start <= bus.turns_seen_by(pixel) <= missed.deadline {
-      ask_the_same(plan.effects, first + others[..count], pixel)
-    }
+    if stretch.draws(pixel) { ask_the_same(plan.effects, first + others[..count], pixel) }
   }
 
   claim every skipped in 0..=others.size - count {
-    if plan.is_untouched_by(missed, others[count..][..skipped]) {
-      none_fits(first, others, count + skipped + 1, base, sheet)
+    if plan.is_untouched_by(stretch, others[count..][..skipped]) {
+      no_run_fits(first, others[..count + skipped], base, sheet)
     }
   }
 
   prove every skipped in 0..=others.size - count {
     every end in count..=count + skipped {
-      if plan.is_untouched_by(missed, others[count..][..skipped]) {
+      if plan.is_untouched_by(stretch, others[count..][..skipped]) {
         not promise.can_fit(first + others[..end], base, sheet)
       }
     }
   } by {
-    overload_stays(
+    untouched_stretch_stays_stuck(
       plan,
-      missed,
+      stretch,
       first + others[..count],
       others[count..][..skipped],
       end - count,
@@ -98,9 +96,9 @@ proof fn runs_without_help_stay_stuck(
 }
 
 // Further effects that don't touch an overloaded stretch leave it in the way.
-proof fn overload_stays(
+proof fn untouched_stretch_stays_stuck(
   plan: Plan,
-  missed: Missed,
+  stretch: Stretch,
   effects: [Effect],
   more: [Effect],
   count: Size,
@@ -109,18 +107,18 @@ proof fn overload_stays(
 ) {
   spec all = effects + more[..count]
 
-  require count <= more.size, plan.is_stuck(missed, base, sheet), plan.is_untouched_by(missed, more)
+  require count <= more.size,
+    plan.is_stuck(stretch, base, sheet),
+    plan.is_untouched_by(stretch, more)
   require every pixel: bus.Pixel {
-    if missed.start <= bus.turns_seen_by(pixel) <= missed.deadline {
-      ask_the_same(plan.effects, effects, pixel)
-    }
+    if stretch.draws(pixel) { ask_the_same(plan.effects, effects, pixel) }
   }
 
   claim not promise.can_fit(all, base, sheet)
 
   if promise.all_agree(all, base) {
     prove every pixel: bus.Pixel {
-      if missed.start <= bus.turns_seen_by(pixel) <= missed.deadline {
+      if stretch.draws(pixel) {
         promise.requested(plan.effects, base, pixel) == promise.requested(all, base, pixel)
       }
     } by {

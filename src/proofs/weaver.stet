@@ -143,21 +143,21 @@ proof fn sound_plan_delivers(plan: Plan, list: [Instruction], base: Registers, s
 }
 
 // The pixel depends on the register, and is drawn during the stretch.
-spec fn matters(pixel: bus.Pixel, missed: Missed, dependence: Dependence, base: Setting) -> Bool {
-  dependence.is_marked(base, pixel) and missed.start <= bus.turns_seen_by(pixel) <= missed.deadline
+spec fn matters(pixel: bus.Pixel, stretch: Stretch, dependence: Dependence, base: Setting) -> Bool {
+  dependence.is_marked(base, pixel) and stretch.draws(pixel)
 }
 
 // Whatever the last frame left, the list gives the register its value at each pixel that matters.
 spec fn follows(
   list: [Instruction],
-  missed: Missed,
+  stretch: Stretch,
   dependence: Dependence,
   asked: Track,
   base: Setting,
 ) -> Bool {
   every pixel: bus.Pixel {
     every start: Registers {
-      if matters(pixel, missed, dependence, base) {
+      if matters(pixel, stretch, dependence, base) {
         processor.registers_at(processor.writes_of(list), start, pixel).get(base.register())
           == asked.setting_at(base, pixel)
       }
@@ -166,15 +166,15 @@ spec fn follows(
 }
 
 proof fn any_right_list_does_the_jobs(
-  missed: Missed,
+  stretch: Stretch,
   list: [Instruction],
   plan: Plan,
   base: Registers,
   sheet: read Sheet?,
 ) {
   require plan.is_sound(base, sheet), plan.dependence is not none
-  require delivers_across(missed, list, plan.effects, base, sheet)
-  claim are_all_done_by(plan.jobs, list, missed)
+  require delivers_across(stretch, list, plan.effects, base, sheet)
+  claim are_all_done_by(plan.jobs, list, stretch)
 
   Plan { effects, tracks, jobs, .. } = plan
   dependence = plan.dependence else return
@@ -201,13 +201,13 @@ proof fn any_right_list_does_the_jobs(
       jobs[register],
       register,
       processor.writes_of(list),
-      missed.start,
-      missed.deadline,
+      stretch.start,
+      stretch.deadline,
     )
   } by {
     needed_jobs_are_done(
       list,
-      missed,
+      stretch,
       dependence,
       tracks[register],
       base.get(register),
@@ -218,7 +218,7 @@ proof fn any_right_list_does_the_jobs(
 
 proof fn needed_jobs_are_done(
   list: [Instruction],
-  missed: Missed,
+  stretch: Stretch,
   dependence: Dependence,
   asked: Track,
   base: Setting,
@@ -226,14 +226,14 @@ proof fn needed_jobs_are_done(
 ) {
   spec register = base.register()
 
-  require follows(list, missed, dependence, asked, base), dependence.are_needed(jobs, asked, base)
+  require follows(list, stretch, dependence, asked, base), dependence.are_needed(jobs, asked, base)
 
   claim schedule.are_done_by(
     jobs,
     register,
     processor.writes_of(list),
-    missed.start,
-    missed.deadline,
+    stretch.start,
+    stretch.deadline,
   )
 
   // The last frame could have left either of these.
@@ -243,7 +243,7 @@ proof fn needed_jobs_are_done(
   // They differ in every register, so one of them is wrong for any pixel.
   prove zeros.get(register) != ones.get(register)
   prove every pixel: bus.Pixel {
-    if matters(pixel, missed, dependence, base) {
+    if matters(pixel, stretch, dependence, base) {
       processor.count_writes(processor.writes_of(list), register, 0, bus.turns_seen_by(pixel)) > 0
     }
   } by {
@@ -253,8 +253,8 @@ proof fn needed_jobs_are_done(
 
   prove every first: bus.Pixel {
     every second: bus.Pixel {
-      if matters(first, missed, dependence, base)
-          and matters(second, missed, dependence, base)
+      if matters(first, stretch, dependence, base)
+          and matters(second, stretch, dependence, base)
           and asked.setting_at(base, first) != asked.setting_at(base, second)
           and bus.turns_seen_by(first) <= bus.turns_seen_by(second) {
         processor.count_writes(
@@ -270,44 +270,44 @@ proof fn needed_jobs_are_done(
   }
 }
 
-proof fn jobs_take_writes(jobs: [Frozen<List<Job>>], list: [Instruction], missed: Missed) {
+proof fn jobs_take_writes(jobs: [Frozen<List<Job>>], list: [Instruction], stretch: Stretch) {
   spec writes = processor.writes_of(list)
 
-  require are_all_done_by(jobs, list, missed)
+  require are_all_done_by(jobs, list, stretch)
 
-  claim schedule.count_within(joined(jobs), missed.start, missed.deadline)
-    <= processor.count_writes_below(writes, jobs.size, missed.start, missed.deadline)
+  claim schedule.count_within(joined(jobs), stretch.start, stretch.deadline)
+    <= processor.count_writes_below(writes, jobs.size, stretch.start, stretch.deadline)
 
   if jobs.size > 0 {
     last = jobs.size - 1
-    jobs_take_writes(jobs[..last], list, missed)
-    schedule.each_job_takes_a_write(jobs[last], last, writes, missed.start, missed.deadline)
+    jobs_take_writes(jobs[..last], list, stretch)
+    schedule.each_job_takes_a_write(jobs[last], last, writes, stretch.start, stretch.deadline)
   }
 }
 
-proof fn overload_stops_every_list(
+proof fn too_many_jobs_stop_every_list(
   plan: Plan,
-  missed: Missed,
+  stretch: Stretch,
   base: Registers,
   sheet: read Sheet?,
 ) {
-  require plan.is_sound(base, sheet), plan.is_overloaded(missed)
-  claim plan.is_stuck(missed, base, sheet)
+  require plan.is_sound(base, sheet), plan.is_overloaded(stretch)
+  claim plan.is_stuck(stretch, base, sheet)
 
   prove every list: List<Instruction> {
-    if delivers_across(missed, list, plan.effects, base, sheet) {
-      not schedule.overload(joined(plan.jobs), missed.start, missed.deadline)
+    if delivers_across(stretch, list, plan.effects, base, sheet) {
+      not schedule.are_too_many(joined(plan.jobs), stretch.start, stretch.deadline)
     }
   } by {
-    any_right_list_does_the_jobs(missed, list, plan, base, sheet)
-    jobs_take_writes(plan.jobs, list, missed)
-    processor.a_turn_has_one_write(list, plan.jobs.size, missed.start, missed.deadline)
+    any_right_list_does_the_jobs(stretch, list, plan, base, sheet)
+    jobs_take_writes(plan.jobs, list, stretch)
+    processor.a_turn_has_one_write(list, plan.jobs.size, stretch.start, stretch.deadline)
   }
 }
 
 proof fn clash_stays(effects: [Effect], more: [Effect], base: Registers, sheet: read Sheet?) {
   require have_clash(effects)
-  claim none_fits(effects, more, more.size + 1, base, sheet)
+  claim not promise.can_fit(effects, base, sheet) and no_run_fits(effects, more, base, sheet)
 }
 
 // With no effects, a list can just set every register in the blank lines.
