@@ -4,7 +4,7 @@ part of weaver
 
 // Why some effects don't fit. `stuck` also has their plan, with no bookings, so that a try with
 // further effects can carry on from there.
-type Obstacle = clash(Register, bus.Pixel) | stuck(Stretch, Plan)
+type Obstacle = clash(Clash) | stuck(Stretch, Plan)
 
 spec fn Obstacle.has_line_to_report(self) -> Bool {
   if self is :stuck(stretch, _) { stretch.deadline >= bus.turns_seen_by(0) } else { true }
@@ -13,31 +13,19 @@ spec fn Obstacle.has_line_to_report(self) -> Bool {
 // The effects clash, or no list could get even the pixels at the overloaded stretch right.
 spec fn Obstacle.stops(self, effects: [Effect], base: Registers, sheet: read Sheet?) -> Bool {
   match self {
-    :clash(_, _) => have_clash(effects)
-    :stuck(stretch, plan) => plan.effects == effects and plan.is_stuck(stretch, base, sheet)
+    :clash(_) => have_clash(effects)
+    :stuck(stretch, plan) => plan.asked.effects == effects and plan.is_stuck(stretch, base, sheet)
   }
 }
 
 spec fn Plan.is_stuck(self, stretch: Stretch, base: Registers, sheet: read Sheet?) -> Bool {
-  @is_sound(base, sheet)
-    and every list: List<Instruction> { not delivers_across(stretch, list, @effects, base, sheet) }
+  @is_sound(base, sheet) and every list: List<Instruction> {
+    not delivers_across(stretch, list, @asked.effects, base, sheet)
+  }
 }
 
 spec fn Plan.is_overloaded(self, stretch: Stretch) -> Bool {
   @dependence is not none and schedule.are_too_many(joined(@jobs), stretch.start, stretch.deadline)
-}
-
-spec fn have_clash(effects: [Effect]) -> Bool {
-  any pixel: bus.Pixel {
-    any first: Setting {
-      any second: Setting {
-        first != second
-          and first.register() == second.register()
-          and effect.asks(effects, first, pixel)
-          and effect.asks(effects, second, pixel)
-      }
-    }
-  }
 }
 
 spec fn delivers_across(
@@ -62,7 +50,7 @@ fn Plan.find_help(self, stretch: Stretch, effects: [Effect]) -> Size? {
 
   (start, end) = (bus.first_to_see(stretch.start), bus.first_to_see(stretch.deadline + 1))
   effects.find_where(effect => {
-    effect.holds.any(hold => not @held[hold.setting.register()].includes(hold, start, end))
+    effect.holds.any(hold => not @asked.held[hold.setting.register()].includes(hold, start, end))
       or effect.layers.any(layer => layer.reaches(start, end))
   })
 }
@@ -75,7 +63,7 @@ spec fn Plan.is_untouched_by(self, stretch: Stretch, effects: [Effect]) -> Bool 
       })
         and every setting: Setting {
           if effect.asks(effects, setting, pixel) {
-            track.covers(@held[setting.register()].spans, setting, pixel)
+            track.covers(@asked.held[setting.register()].spans, setting, pixel)
           }
         }
     }
@@ -90,7 +78,7 @@ fn Obstacle.explain(self, effects: [Effect], index: Size, kept: [Size]) -> Misfi
 
   name = effects[index].name
   match self {
-    :clash(register, pixel) => {
+    :clash(Clash { register, pixel }) => {
       rival = kept.first_where(other => effects[other].asks_for(register, pixel)) else index
       Misfit { index, name, line: pixel / bus.width, reason: :clash(effects[rival].name) }
     }

@@ -13,9 +13,7 @@ type Strip {
 }
 
 spec fn Strip.is_sound(self, base: Registers, sheet: read Sheet?) -> Bool {
-  @plan.is_sound(base, sheet) and every pixel: bus.Pixel {
-    if @rows.has(pixel) { ask_the_same(@plan.effects, @effects, pixel) }
-  }
+  @plan.is_sound(base, sheet) and @plan.asked.stands_for(@effects, @rows)
 }
 
 // The strip has too many jobs for the stretch, and all the pixels that are drawn during it.
@@ -42,7 +40,7 @@ fn Plan.shortest_hopeful_run(
   proved require @is_stuck(first, base, sheet)
   claim if result is some(count) { 1 <= count <= effects.size }
   claim no_run_fits(
-    @effects,
+    @asked.effects,
     if result is some(count) { effects[..count - 1] } else { effects },
     base,
     sheet,
@@ -52,17 +50,17 @@ fn Plan.shortest_hopeful_run(
   var count = 1 + try @find_help(first, effects)
 
   // A strip wouldn't show a clash on other lines, which settles a stack of rivals at once.
-  _ = merge_tracks(@held, track.spans_by_register(effects[..count])) catch _ { return count }
+  if @asked.clashes_with(effects[..count]) { return count }
 
   var strip = @strip(rows_of(first)), stretch = first, tried = 0
-  proof part_stands_for_whole(strip, self, base, sheet)
+  proof request.part_stands_for_whole(strip.plan.asked, @asked, strip.rows, base)
   loop {
     decreases effects.size - count
-    invariant strip.effects == @effects + effects[..tried] and strip.is_sound(base, sheet)
+    invariant strip.effects == @asked.effects + effects[..tried] and strip.is_sound(base, sheet)
     invariant is_within(stretch, strip.rows)
 
     // Every shorter run has been ruled out.
-    invariant no_run_fits(@effects, effects[..count - 1], base, sheet)
+    invariant no_run_fits(@asked.effects, effects[..count - 1], base, sheet)
 
     strip = strip.extended(effects[tried..count], base, sheet) else return count
     if strip.find_overloaded_stretch(stretch) is some(next) {
@@ -94,14 +92,14 @@ fn Plan.find_stuck_strip(
 ) -> (Strip, Stretch)? {
   proved require @is_sound(base, sheet)
   claim if result is some((strip, stretch)) {
-    strip.effects == @effects + effects
+    strip.effects == @asked.effects + effects
       and strip.is_sound(base, sheet)
       and strip.is_overloaded(stretch)
   }
 
   for _ in 0..min(effects.size, bus.height) {
     before = @strip(Rows { top: hint, bottom: min(hint + 2, bus.height) })
-    proof part_stands_for_whole(before, self, base, sheet)
+    proof request.part_stands_for_whole(before.plan.asked, @asked, before.rows, base)
     strip = try before.extended(effects, base, sheet)
     if strip.find_overloaded_stretch(none) is some(stretch) { return (strip, stretch) }
     hint = (hint + scattering_step) % bus.height
@@ -119,38 +117,10 @@ fn rows_of(stretch: Stretch) -> Rows {
 }
 
 fn Plan.strip(self, rows: Rows) -> Strip {
-  claim result.rows == rows and result.is_part_of(self)
+  claim result.rows == rows and result.plan.asked.is_part_of(@asked, rows)
 
-  plan = Plan {
-    held: @held.map(whole => Frozen.of(whole.on(rows))),
-    layers: @layers.filter_map(layer => layer.on(rows)),
-    tracks: @tracks.map(whole => Frozen.of(whole.on(rows))),
-    dependence: none,
-    jobs: [],
-    bookings: [],
-    effects: proof_only(effects_on(rows, @effects)),
-  }
-
-  Strip { rows, plan, effects: proof_only(@effects) }
-}
-
-spec fn Strip.is_part_of(self, whole: Plan) -> Bool {
-  @effects == whole.effects
-    and @plan.effects == effects_on(@rows, whole.effects)
-    and @plan.layers == whole.layers.filter_map(layer => layer.on(@rows))
-    and @plan.dependence is none
-    and every register: Register {
-      @plan.held[register].is_part_of(whole.held[register], @rows)
-        and @plan.tracks[register].is_part_of(whole.tracks[register], @rows)
-    }
-}
-
-spec fn effects_on(rows: Rows, effects: [Effect]) -> [Effect] {
-  effects.map(each => Effect {
-    name: "",
-    holds: each.holds.filter_map(hold => hold.on(rows)),
-    layers: each.layers.filter_map(layer => layer.on(rows)),
-  })
+  plan = Plan { asked: @asked.on(rows), dependence: none, jobs: [], bookings: [] }
+  Strip { rows, plan, effects: proof_only(@asked.effects) }
 }
 
 // Returns none if the holds clash.
@@ -167,10 +137,10 @@ fn Strip.extended(self, effects: [Effect], base: Registers, sheet: read Sheet?) 
   plan = @plan.with_jobs_for(part, base, sheet) catch _ { return none }
   prove every pixel: bus.Pixel {
     if @rows.has(pixel) {
-      ask_the_same(@plan.effects + part, @effects + effects, pixel)
+      ask_the_same(@plan.asked.effects + part, @effects + effects, pixel)
     }
   } by {
-    both_still_ask_the_same(@plan.effects, part, @effects, effects, pixel)
+    request.both_still_ask_the_same(@plan.asked.effects, part, @effects, effects, pixel)
   }
 
   Strip { rows: @rows, plan, effects: proof_only(@effects + effects) }
@@ -186,7 +156,7 @@ fn Strip.new_part_of(self, effects: [Effect]) -> Effect {
   claim every pixel: bus.Pixel {
     every setting: Setting {
       if @rows.has(pixel)
-          and not track.covers(@plan.held[setting.register()].spans, setting, pixel) {
+          and not track.covers(@plan.asked.held[setting.register()].spans, setting, pixel) {
         effect.any_hold_asks(result.holds, setting, pixel) == effect.asks(effects, setting, pixel)
       }
     }
@@ -201,7 +171,7 @@ fn Strip.new_part_of(self, effects: [Effect]) -> Effect {
       invariant every pixel: bus.Pixel {
         every setting: Setting {
           if @rows.has(pixel)
-              and not track.covers(@plan.held[setting.register()].spans, setting, pixel) {
+              and not track.covers(@plan.asked.held[setting.register()].spans, setting, pixel) {
             effect.any_hold_asks(part.holds, setting, pixel)
               == (effect.asks(effects[..done], setting, pixel)
                 or effect.any_hold_asks(each.holds[..at], setting, pixel))
@@ -210,7 +180,7 @@ fn Strip.new_part_of(self, effects: [Effect]) -> Effect {
       }
 
       cut = hold.on(@rows) else continue
-      held = @plan.held[hold.setting.register()]
+      held = @plan.asked.held[hold.setting.register()]
       if not held.includes(hold, @rows.start(), @rows.end()) { part.holds.push(cut) }
     }
   }
@@ -223,7 +193,7 @@ fn Strip.new_part_of(self, effects: [Effect]) -> Effect {
       }
     }
   } by {
-    cut_layers_stay_on_their_rows(layers_of(effects), @rows, beneath, pixel)
+    request.cut_layers_stay_on_their_rows(layers_of(effects), @rows, beneath, pixel)
   }
 
   part

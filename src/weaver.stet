@@ -9,6 +9,7 @@ import ./effect { Effect, Layer, after_layers, layers_of }
 import ./instructions { Instruction }
 import ./processor
 import ./promise { no_run_fits }
+import ./request { Clash, Request, ask_the_same, do_the_same, have_clash }
 import ./schedule { Booking, Job, Stretch }
 import ./track { Track }
 import ./video { Register, Registers, Setting, Sheet }
@@ -84,10 +85,10 @@ pub fn weave_what_fits(effects: [Effect], base: Registers, sheet: read Sheet?) -
   while index < effects.size {
     decreases effects.size - index
     invariant 0 <= index <= effects.size and are_named(misfits, effects[..index])
-    invariant plan.effects == accepted(effects[..index], misfits)
+    invariant plan.asked.effects == accepted(effects[..index], misfits)
     invariant plan.is_sound(base, sheet)
     invariant every misfit in misfits { had_to_go(misfit.index, effects, misfits, base, sheet) }
-    invariant if kept.is_empty() { plan.effects.is_empty() } else { plan.is_booked() }
+    invariant if kept.is_empty() { plan.asked.effects.is_empty() } else { plan.is_booked() }
 
     (longer, count) = plan.with_next_run(
       effects[index..],
@@ -130,32 +131,26 @@ pub fn weave_what_fits(effects: [Effect], base: Registers, sheet: read Sheet?) -
   Woven { list, misfits }
 }
 
-// A set of effects, with bookings for their writes if they fit. Tracks and jobs go by register, and
+// A set of effects, with bookings for their writes if they fit. The jobs go by register, and
 // a plan that's extended shares those that stay the same, so a refusal leaves nothing to undo.
 type Plan {
-  held: List<Frozen<Track>>,    // What the holds ask for.
-  layers: List<Layer>,          // Those of every register, in order.
-  tracks: List<Frozen<Track>>,  // The final values, which are all that need writes.
+  asked: Request,
   dependence: Frozen<Dependence>?,
   jobs: List<Frozen<List<Job>>>,
   bookings: List<Booking>,
-  effects: ProofOnly<List<Effect>>,  // The effects that it has been extended by.
 }
-  claim track.are_by_register(@held) and track.are_by_register(@tracks)
   claim schedule.is_in_order(@bookings)
 
 // Each part of the plan follows from the one before, including those that were taken over from an
 // earlier plan.
 spec fn Plan.is_sound(self, base: Registers, sheet: read Sheet?) -> Bool {
-  (every register: Register { track.are_asked(@held[register].spans, @effects, register) })
-    and @layers == layers_of(@effects)
-    and are_layered(@tracks, @held, @layers, base)
+  @asked.is_sound(base)
     and if @dependence is some(dependence) {
-      dependence.describes(@tracks, base, sheet)
+      dependence.describes(@asked.tracks, base, sheet)
         and @jobs.size == video.register_count
         and every register: Register {
-          dependence.are_enough(@jobs[register], @tracks[register], base.get(register))
-            and dependence.are_needed(@jobs[register], @tracks[register], base.get(register))
+          dependence.are_enough(@jobs[register], @asked.tracks[register], base.get(register))
+            and dependence.are_needed(@jobs[register], @asked.tracks[register], base.get(register))
         }
     } else {
       true
@@ -168,31 +163,9 @@ spec fn Plan.is_booked(self) -> Bool {
     and every register: Register { schedule.carry_out(@bookings, @jobs[register], register) }
 }
 
-spec fn are_layered(
-  tracks: [Frozen<Track>],
-  held: [Frozen<Track>],
-  layers: [Layer],
-  base: Registers,
-) -> Bool {
-  tracks.size == video.register_count
-    and held.size == video.register_count
-    and every register: Register {
-      tracks[register].is_layered(held[register], layers, base.get(register))
-    }
-}
-
 // Has no writes yet, not even for the base registers. Extending it works them out.
 fn Plan.blank() -> Plan {
-  tracks = List.filled(video.register_count, Frozen.of(Track()))
-  Plan {
-    held: tracks,
-    layers: [],
-    tracks,
-    dependence: none,
-    jobs: [],
-    bookings: [],
-    effects: proof_only([]),
-  }
+  Plan { asked: Request.empty(), dependence: none, jobs: [], bookings: [] }
 }
 
 // Extends the plan by the first few effects, and says how many. If no number of them fits, it fails
@@ -207,13 +180,13 @@ fn Plan.with_next_run(
 ) -> (Plan, Size) fails Obstacle {
   proved require @is_sound(base, sheet) and not effects.is_empty()
   claim if succeeds {
-    1 <= result.1 <= effects.size and result.0.effects == @effects + effects[..result.1]
+    1 <= result.1 <= effects.size and result.0.asked.effects == @asked.effects + effects[..result.1]
   }
 
   claim if succeeds { result.0.is_sound(base, sheet) and result.0.is_booked() }
 
   claim if fails obstacle { obstacle.has_line_to_report() }
-  claim if fails { no_run_fits(@effects, effects, base, sheet) }
+  claim if fails { no_run_fits(@asked.effects, effects, base, sheet) }
 
   // Each try costs about as much as a whole frame, so it starts with a batch, and halves that.
   var count = batch_size.clamp(1, effects.size)
@@ -244,14 +217,14 @@ fn Plan.with_longer_run(
   sheet: read Sheet?,
 ) -> (Plan, Size)? {
   proved require @is_sound(base, sheet) and not effects.is_empty()
-  proved require alone.stops(@effects + effects[..1], base, sheet)
+  proved require alone.stops(@asked.effects + effects[..1], base, sheet)
   claim if result is some((plan, count)) {
     1 <= count <= effects.size
-      and plan.effects == @effects + effects[..count]
+      and plan.asked.effects == @asked.effects + effects[..count]
       and plan.is_sound(base, sheet)
       and plan.is_booked()
   } else {
-    no_run_fits(@effects, effects, base, sheet)
+    no_run_fits(@asked.effects, effects, base, sheet)
   }
 
   var count = 1, obstacle = alone
@@ -260,10 +233,10 @@ fn Plan.with_longer_run(
 
     // The obstacle stops this run, and no shorter one fits.
     invariant 1 <= count <= effects.size
-      and obstacle.stops(@effects + effects[..count], base, sheet)
-      and no_run_fits(@effects, effects[..count - 1], base, sheet)
+      and obstacle.stops(@asked.effects + effects[..count], base, sheet)
+      and no_run_fits(@asked.effects, effects[..count - 1], base, sheet)
 
-    spec run = @effects + effects[..count]
+    spec run = @asked.effects + effects[..count]
 
     // Nothing clears a clash.
     :stuck(stretch, unbooked) = obstacle else {
@@ -286,10 +259,12 @@ fn Plan.with_longer_run(
 fn Plan.extended(self, effects: [Effect], base: Registers, sheet: read Sheet?) -> Plan
     fails Obstacle {
   proved require @is_sound(base, sheet)
-  claim if succeeds { result.effects == @effects + effects and result.is_booked() }
+  claim if succeeds {
+    result.asked.effects == @asked.effects + effects and result.is_booked()
+  }
 
   claim if succeeds { result.is_sound(base, sheet) }
-  claim if fails obstacle { obstacle.stops(@effects + effects, base, sheet) }
+  claim if fails obstacle { obstacle.stops(@asked.effects + effects, base, sheet) }
   claim if fails obstacle { obstacle.has_line_to_report() }
 
   unbooked = @with_jobs_for(effects, base, sheet)
@@ -306,35 +281,16 @@ fn Plan.with_jobs_for(self, effects: [Effect], base: Registers, sheet: read Shee
     fails Obstacle {
   proved require @is_sound(base, sheet)
   claim if succeeds {
-    result.effects == @effects + effects and result.dependence is not none
+    result.asked.effects == @asked.effects + effects and result.dependence is not none
   }
 
   claim if succeeds { result.is_sound(base, sheet) }
-  claim if fails obstacle { obstacle is :clash(_, _) and have_clash(@effects + effects) }
-
-  added = track.spans_by_register(effects)
-  new_layers = effects.flat_map(effect => effect.layers)
-  has_new_holds = added.map(spans => not spans.is_empty())
-  is_touched = List.filled_by(video.register_count, register => {
-    has_new_holds[register] or any_changes(new_layers, register)
-  })
-
-  held = merge_tracks(@held, added)
-  prove every register: Register {
-    track.are_asked(held[register].spans, @effects + effects, register)
+  claim if fails obstacle {
+    obstacle is :clash(_) and have_clash(@asked.effects + effects)
   }
 
-  layers = (copy @layers) + new_layers
-  prove layers == layers_of(@effects + effects)
-  tracks = List.filled_by(video.register_count, register => {
-    // A new hold goes beneath the old layers, so they all apply again.
-    if has_new_holds[register] { return lay_over(held[register], layers, base.get(register)) }
-    @with_layers_on_top(register, new_layers, base)
-  })
-
-  prove every register: Register {
-    is_touched[register] or identical(tracks[register], @tracks[register])
-  }
+  (asked, is_touched) = @asked.extended(effects, base) catch clash { fail Obstacle.clash(clash) }
+  tracks = asked.tracks
 
   // Scrolling puts other inks under the beam, which can change the windows of every register.
   has_moved = is_touched[video.first_scroll_x..].has(true)
@@ -351,52 +307,7 @@ fn Plan.with_jobs_for(self, effects: [Effect], base: Registers, sheet: read Shee
       and dependence.are_needed(jobs[register], tracks[register], base.get(register))
   }
 
-  Plan {
-    held,
-    layers,
-    tracks,
-    dependence,
-    jobs,
-    bookings: [],
-    effects: proof_only(@effects + effects),
-  }
-}
-
-fn Plan.with_layers_on_top(
-  self,
-  register: Register,
-  layers: [Layer],
-  base: Registers,
-) -> Frozen<Track> {
-  proved require are_layered(@tracks, @held, @layers, base)
-  claim result.is_for(register)
-    and result.is_layered(@held[register], @layers + layers, base.get(register))
-  claim any_changes(layers, register) or identical(result, @tracks[register])
-
-  top = lay_over(@tracks[register], layers, base.get(register))
-  proof new_layers_go_on_top(
-    @held[register],
-    @tracks[register],
-    top,
-    @layers,
-    layers,
-    base.get(register),
-  )
-  top
-}
-
-// A register that has no layers shares the track beneath.
-fn lay_over(beneath: Frozen<Track>, layers: [Layer], base: Setting) -> Frozen<Track> {
-  proved require beneath.is_for(base.register())
-  claim result.is_for(base.register()) and result.is_layered(beneath, layers, base)
-  claim any_changes(layers, base.register()) or identical(result, beneath)
-
-  if any_changes(layers, base.register()) { return Frozen.of(beneath.under(layers, base)) }
-  beneath
-}
-
-fn any_changes(layers: [Layer], register: Register) -> Bool {
-  layers.any(layer => layer.change.register() == register)
+  Plan { asked, dependence, jobs, bookings: [] }
 }
 
 // Books the jobs of all the registers together.
@@ -452,48 +363,4 @@ spec fn are_all_done_by(jobs: [Frozen<List<Job>>], list: [Instruction], stretch:
 
 spec fn joined(jobs: [Frozen<List<Job>>]) -> [Job] {
   if jobs.size == 0 { [] } else { joined(jobs[..jobs.size - 1]) + jobs[jobs.size - 1].value }
-}
-
-// Fails with the clash that the beam would meet first.
-fn merge_tracks(tracks: [Frozen<Track>], take added: List<List<track.Span>>) -> List<Frozen<Track>>
-    fails Obstacle {
-  proved require tracks.size == video.register_count and added.size == video.register_count
-  claim if succeeds {
-    result.size == video.register_count and every register: Register {
-      is_merge(result[register], tracks[register], added[register])
-    }
-  }
-
-  claim if fails obstacle { obstacle is :clash(_, _) }
-  claim if fails {
-    any register: Register {
-      any pixel: bus.Pixel {
-        track.disagree(tracks[register].spans + added[register], pixel)
-      }
-    }
-  }
-
-  var merged = copy tracks, clashes = List<(Register, bus.Pixel)>()
-  for register, spans in take added {
-    invariant if clashes.is_empty() {
-      every done in 0..register { is_merge(merged[done], tracks[done], (old added)[done]) }
-    }
-
-    if spans.is_empty() { continue }
-    merged[register] = Frozen.of(tracks[register].merged(spans)) catch clash {
-      clashes.push((register, clash.pixel))
-      continue
-    }
-  }
-
-  if clashes.min_by(((_, pixel)) => pixel) is some((register, pixel)) {
-    fail :clash(register, pixel)
-  }
-
-  merged
-}
-
-spec fn is_merge(merged: Track, before: Track, added: [track.Span]) -> Bool {
-  track.is_union(merged.spans, before.spans, added)
-    and (added.size > 0 or identical(merged, before))
 }

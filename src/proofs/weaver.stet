@@ -40,47 +40,6 @@ proof fn none_is_missing(effects: [Effect], misfits: [Misfit]) {
   claim accepted(effects, misfits) == effects
 }
 
-proof fn new_layers_go_on_top(
-  bottom: Track,
-  middle: Track,
-  top: Track,
-  first: [Layer],
-  second: [Layer],
-  base: Setting,
-) {
-  require middle.is_layered(bottom, first, base)
-  claim top.is_layered(middle, second, base) == top.is_layered(bottom, first + second, base)
-
-  prove every pixel: bus.Pixel {
-    after_layers(second, middle.setting_at(base, pixel), pixel)
-      == after_layers(first + second, bottom.setting_at(base, pixel), pixel)
-  } by {
-    effect.layers_apply_in_turn(first, second, bottom.setting_at(base, pixel), pixel)
-  }
-}
-
-proof fn plan_has_request(plan: Plan, base: Registers, sheet: read Sheet?) {
-  require plan.is_sound(base, sheet)
-  claim every pixel: bus.Pixel {
-    every register: Register {
-      promise.requested(plan.effects, base, pixel).get(register)
-        == plan.tracks[register].setting_at(base.get(register), pixel)
-    }
-  }
-}
-
-proof fn track_has_holds(
-  asked: Track,
-  effects: [Effect],
-  base: Registers,
-  pixel: bus.Pixel,
-  register: Register,
-) {
-  require track.are_asked(asked.spans, effects, register)
-  claim promise.beneath_layers(effects, base, pixel).get(register)
-    == asked.setting_at(base.get(register), pixel)
-}
-
 proof fn pixel_gets_request(
   plan: Plan,
   base: Registers,
@@ -89,7 +48,7 @@ proof fn pixel_gets_request(
   pixel: bus.Pixel,
   register: Register,
 ) {
-  spec wanted = promise.requested(plan.effects, base, pixel)
+  spec wanted = promise.requested(plan.asked.effects, base, pixel)
 
   require plan.is_sound(base, sheet), plan.is_booked()
   require video.depends_on(pixel, register, wanted, sheet)
@@ -98,10 +57,10 @@ proof fn pixel_gets_request(
       .get(register)
     == wanted.get(register)
 
-  plan_has_request(plan, base, sheet)
+  request.tracks_are_as_promised(plan.asked, base)
 
   if plan.dependence is some(dependence) {
-    dependence.marks_are_exact(plan.tracks, base, sheet, wanted, pixel, register)
+    dependence.marks_are_exact(plan.asked.tracks, base, sheet, wanted, pixel, register)
     schedule.secured_setting_shows(
       plan.bookings,
       plan.jobs[register],
@@ -115,15 +74,20 @@ proof fn pixel_gets_request(
 proof fn sound_plan_delivers(plan: Plan, list: [Instruction], base: Registers, sheet: read Sheet?) {
   require plan.is_sound(base, sheet), plan.is_booked()
   require processor.writes_of(list) == plan.bookings.map(booking => booking.write())
-  claim promise.delivers(list, plan.effects, base, sheet)
-  claim promise.all_agree(plan.effects, base)
+  claim promise.delivers(list, plan.asked.effects, base, sheet)
+  claim promise.all_agree(plan.asked.effects, base)
 
   prove every pixel: bus.Pixel {
     every start: Registers {
       every register: Register {
-        if video.depends_on(pixel, register, promise.requested(plan.effects, base, pixel), sheet) {
+        if video.depends_on(
+          pixel,
+          register,
+          promise.requested(plan.asked.effects, base, pixel),
+          sheet,
+        ) {
           processor.registers_at(processor.writes_of(list), start, pixel).get(register)
-            == promise.requested(plan.effects, base, pixel).get(register)
+            == promise.requested(plan.asked.effects, base, pixel).get(register)
         }
       }
     }
@@ -133,12 +97,18 @@ proof fn sound_plan_delivers(plan: Plan, list: [Instruction], base: Registers, s
 
   prove every pixel: bus.Pixel {
     every setting: Setting {
-      if effect.asks(plan.effects, setting, pixel) {
-        promise.beneath_layers(plan.effects, base, pixel).get(setting.register()) == setting
+      if effect.asks(plan.asked.effects, setting, pixel) {
+        promise.beneath_layers(plan.asked.effects, base, pixel).get(setting.register()) == setting
       }
     }
   } by {
-    track_has_holds(plan.held[setting.register()], plan.effects, base, pixel, setting.register())
+    request.track_has_holds(
+      plan.asked.held[setting.register()],
+      plan.asked.effects,
+      base,
+      pixel,
+      setting.register(),
+    )
   }
 }
 
@@ -173,12 +143,12 @@ proof fn any_right_list_does_the_jobs(
   sheet: read Sheet?,
 ) {
   require plan.is_sound(base, sheet), plan.dependence is not none
-  require delivers_across(stretch, list, plan.effects, base, sheet)
+  require delivers_across(stretch, list, plan.asked.effects, base, sheet)
   claim are_all_done_by(plan.jobs, list, stretch)
 
-  Plan { effects, tracks, jobs, .. } = plan
+  (effects, tracks, jobs) = (plan.asked.effects, plan.asked.tracks, plan.jobs)
   dependence = plan.dependence else return
-  plan_has_request(plan, base, sheet)
+  request.tracks_are_as_promised(plan.asked, base)
 
   prove every pixel: bus.Pixel {
     every register: Register {
@@ -295,7 +265,7 @@ proof fn too_many_jobs_stop_every_list(
   claim plan.is_stuck(stretch, base, sheet)
 
   prove every list: List<Instruction> {
-    if delivers_across(stretch, list, plan.effects, base, sheet) {
+    if delivers_across(stretch, list, plan.asked.effects, base, sheet) {
       not schedule.are_too_many(joined(plan.jobs), stretch.start, stretch.deadline)
     }
   } by {
