@@ -126,7 +126,7 @@ test "batches decide as plans that are made afresh do" (seed: u32, is_sheet_know
 fn check_batches(scene: Scene) {
   Scene { effects, base, sheet } = scene
   Woven { list, misfits } = weave_what_fits(effects, base, sheet)
-  expect misfits.is_empty() == (Plan.blank().extended(effects, base, sheet) succeeds)
+  expect misfits.is_empty() == (Plan(none, effects, base, sheet) succeeds)
 
   var kept = List<Size>(), expected = List<Misfit>()
   for index in 0..effects.size {
@@ -135,8 +135,8 @@ fn check_batches(scene: Scene) {
       continue
     }
 
-    _ = Plan.blank().extended((kept + [index]).map(i => effects[i]), base, sheet) catch obstacle {
-      expected.push(obstacle.explain(effects, index, kept))
+    _ = Plan(none, (kept + [index]).map(i => effects[i]), base, sheet) catch obstacle {
+      expected.push(explain(obstacle, effects, index, kept))
     }
   }
 
@@ -188,7 +188,7 @@ fn misfits_after_every_run(scene: Scene) -> List<Misfit> {
     var run = kept.map(i => effects[i]), alone: Obstacle? = none, end = index
     for last in index..effects.size {
       run.push(effects[last])
-      _ = Plan.blank().extended(run, base, sheet) catch obstacle {
+      _ = Plan(none, run, base, sheet) catch obstacle {
         if last == index { alone = obstacle }
         continue
       }
@@ -198,7 +198,7 @@ fn misfits_after_every_run(scene: Scene) -> List<Misfit> {
     }
 
     if end == index and alone is some(obstacle) {
-      misfits.push(obstacle.explain(effects, index, kept))
+      misfits.push(explain(obstacle, effects, index, kept))
     }
 
     for i in index..end { kept.push(i) }
@@ -236,11 +236,11 @@ test "the layered scenes have misfits of every kind, and effects that a lid save
 
 const ink_0_at_1: Setting = :color(0, 1)
 
-// The stretch that some effects overload, and their plan.
-fn stuck_with(effects: [Effect]) -> (Stretch, Plan) {
-  _ = Plan.blank().extended(effects, Registers {}, none) catch obstacle {
-    :stuck(stretch, plan) = obstacle else panic("they clash")
-    return (stretch, plan)
+// The stretch that some effects overload, and their request.
+fn stuck_with(effects: [Effect]) -> (Stretch, Request) {
+  _ = Plan(none, effects, Registers {}, none) catch obstacle {
+    :stuck(stuck) = obstacle else panic("they clash")
+    return (stuck.stretch, stuck.draft.asked)
   }
 
   panic("they fit")
@@ -257,18 +257,18 @@ test "a misfit is tried again only with an effect that asks for something new wh
   ].map(area => holding("no help", [ink_0_at_1], area))
 
   help = holding("help", [ink_0_at_1], Area { left: 96, right: 100 })
-  (stretch, plan) = stuck_with([holding("pane", [ink_0_at_1], pane)])
-  expect plan.find_help(stretch, no_help) is none
-  expect plan.find_help(stretch, no_help + [help]) == no_help.size
+  (stretch, asked) = stuck_with([holding("pane", [ink_0_at_1], pane)])
+  expect find_help(asked, stretch, no_help) is none
+  expect find_help(asked, stretch, no_help + [help]) == no_help.size
 }
 
 fn covering(area: Area) -> Effect { layering("cover", :cover(ink_0_at_1), area) }
 
 test "a misfit is tried again only with a layer that reaches where it's stuck" {
-  (stretch, plan) = stuck_with([covering(Area { left: 100, right: 200, top: 30 })])
+  (stretch, asked) = stuck_with([covering(Area { left: 100, right: 200, top: 30 })])
   elsewhere = [Area { right: 96 }, Area { left: 104 }, Area { bottom: 30 }, Area { top: 31 }]
-  expect plan.find_help(stretch, elsewhere.map(covering)) is none
-  expect plan.find_help(stretch, [covering(each(Area { right: 97 }, Area { left: 103 }))]) == 0
+  expect find_help(asked, stretch, elsewhere.map(covering)) is none
+  expect find_help(asked, stretch, [covering(each(Area { right: 97 }, Area { left: 103 }))]) == 0
 }
 
 test "a stretch that's still overloaded stays the obstacle, though an earlier one is too" {
@@ -282,8 +282,8 @@ test "a stretch that's still overloaded stays the obstacle, though an earlier on
 }
 
 fn stretch_on_top_line(effects: [Effect], suspect: Stretch?) -> Stretch? {
-  blank = Plan.blank().strip(Rows { top: 0, bottom: 1 })
-  strip = blank.extended(effects, Registers {}, none) else panic("they clash")
+  rows = Rows { top: 0, bottom: 1 }
+  strip = Strip.of(Request.empty(), effects, rows, Registers {}, none) else panic("they clash")
   strip.find_overloaded_stretch(suspect)
 }
 

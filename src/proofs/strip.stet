@@ -2,42 +2,40 @@
 
 part of weaver
 
-// The plan is stuck, and asks of the stretch what `whole` would with `count` of the others. Longer
-// runs are then stuck too, until one has help.
+// The request is stuck, and asks of the stretch what `whole` would with `count` of the others.
+// Longer runs are then stuck too, until one has help.
 proof fn runs_without_help_stay_stuck(
-  plan: Plan,
+  asked: Request,
   stretch: Stretch,
-  whole: Plan,
+  whole: Request,
   others: [Effect],
   count: Size,
   base: Registers,
   sheet: read Sheet?,
 ) {
-  spec first = whole.asked.effects
+  spec first = whole.effects
 
   require count <= others.size, no_run_fits(first, others[..max(count - 1, 0)], base, sheet)
-  require plan.is_stuck(stretch, base, sheet)
+  require asked.is_sound(base), blocks(stretch, asked.effects, base, sheet)
   require every pixel: bus.Pixel {
-    if stretch.draws(pixel) {
-      ask_the_same(plan.asked.effects, first + others[..count], pixel)
-    }
+    if stretch.draws(pixel) { ask_the_same(asked.effects, first + others[..count], pixel) }
   }
 
   claim every skipped in 0..=others.size - count {
-    if plan.is_untouched_by(stretch, others[count..][..skipped]) {
+    if is_untouched_by(asked, stretch, others[count..][..skipped]) {
       no_run_fits(first, others[..count + skipped], base, sheet)
     }
   }
 
   prove every skipped in 0..=others.size - count {
     every end in count..=count + skipped {
-      if plan.is_untouched_by(stretch, others[count..][..skipped]) {
+      if is_untouched_by(asked, stretch, others[count..][..skipped]) {
         not promise.can_fit(first + others[..end], base, sheet)
       }
     }
   } by {
     untouched_stretch_stays_stuck(
-      plan,
+      asked,
       stretch,
       first + others[..count],
       others[count..][..skipped],
@@ -50,7 +48,7 @@ proof fn runs_without_help_stay_stuck(
 
 // Further effects that don't touch an overloaded stretch leave it in the way.
 proof fn untouched_stretch_stays_stuck(
-  plan: Plan,
+  asked: Request,
   stretch: Stretch,
   effects: [Effect],
   more: [Effect],
@@ -61,10 +59,11 @@ proof fn untouched_stretch_stays_stuck(
   spec all = effects + more[..count]
 
   require count <= more.size,
-    plan.is_stuck(stretch, base, sheet),
-    plan.is_untouched_by(stretch, more)
+    asked.is_sound(base),
+    blocks(stretch, asked.effects, base, sheet),
+    is_untouched_by(asked, stretch, more)
   require every pixel: bus.Pixel {
-    if stretch.draws(pixel) { ask_the_same(plan.asked.effects, effects, pixel) }
+    if stretch.draws(pixel) { ask_the_same(asked.effects, effects, pixel) }
   }
 
   claim not promise.can_fit(all, base, sheet)
@@ -72,7 +71,7 @@ proof fn untouched_stretch_stays_stuck(
   if promise.all_agree(all, base) {
     prove every pixel: bus.Pixel {
       if stretch.draws(pixel) {
-        promise.requested(plan.asked.effects, base, pixel) == promise.requested(all, base, pixel)
+        promise.requested(asked.effects, base, pixel) == promise.requested(all, base, pixel)
       }
     } by {
       prove every beneath: Setting {
@@ -81,12 +80,32 @@ proof fn untouched_stretch_stays_stuck(
         effect.layers_stay_in_place(layers_of(more[..count]), beneath, pixel)
       }
 
-      request.both_still_ask_the_same(plan.asked.effects, [], effects, more[..count], pixel)
-      request.same_request(plan.asked.effects, all, base, pixel)
+      request.both_still_ask_the_same(asked.effects, [], effects, more[..count], pixel)
+      request.same_request(asked.effects, all, base, pixel)
     }
   }
 }
 
 proof fn joined_jobs_are_flat(jobs: [Frozen<List<Job>>]) {
   claim joined(jobs) == jobs.flat_map(some_jobs => some_jobs.value)
+}
+
+proof fn new_part_stands_for_effects(
+  asked: Request,
+  before: [Effect],
+  part: Effect,
+  effects: [Effect],
+  rows: Rows,
+  base: Registers,
+) {
+  require asked.is_sound(base),
+    asked.stands_for(before, rows),
+    is_new_part(part, effects, asked, rows)
+  claim every pixel: bus.Pixel {
+    if rows.has(pixel) {
+      ask_the_same(asked.effects + [part], before + effects, pixel)
+    }
+  } by {
+    request.both_still_ask_the_same(asked.effects, [part], before, effects, pixel)
+  }
 }
