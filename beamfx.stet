@@ -11,6 +11,7 @@ import ./src/effect
 import ./src/instructions
 import ./src/processor
 import ./src/promise
+import ./src/report
 import ./src/video
 import ./src/weaver
 
@@ -43,10 +44,10 @@ pub type Change = change.Change
 pub type Effect = effect.Effect
 pub type Hold = effect.Hold
 pub type Layer = effect.Layer
-pub type Misfit = weaver.Misfit
-pub type Reason = weaver.Reason
+pub type Misfit = report.Misfit
+pub type Reason = report.Reason
 pub type Strength = change.Strength
-pub type Woven = weaver.Woven
+pub type Woven = report.Woven
 
 pub data DoesNotFit { misfits: List<Misfit> }
 
@@ -80,13 +81,13 @@ pub fn weave_what_fits(effects: [Effect], base: Registers, sheet: read Sheet? = 
   claim terminates
 
   // Each effect is either shown whole, or left out whole and reported by name and screen line.
-  claim promise.delivers(result.list, weaver.accepted(effects, result.misfits), base, sheet)
-  claim promise.all_agree(weaver.accepted(effects, result.misfits), base)
-  claim weaver.are_named(result.misfits, effects)
+  claim promise.delivers(result.list, report.accepted(effects, result.misfits), base, sheet)
+  claim promise.all_agree(report.accepted(effects, result.misfits), base)
+  claim report.are_named(result.misfits, effects)
 
   // An effect is left out only if it can't join those kept before it, alone or with the next ones.
   claim every misfit in result.misfits {
-    weaver.had_to_go(misfit.index, effects, result.misfits, base, sheet)
+    report.had_to_go(misfit.index, effects, result.misfits, base, sheet)
   }
 
   // So if the first few effects fit, nothing that comes after them can push one out. If they all
@@ -103,7 +104,7 @@ pub fn weave_what_fits(effects: [Effect], base: Registers, sheet: read Sheet? = 
       every misfit in woven.misfits { misfit.index >= count }
     }
   } by {
-    weaver.first_effects_are_kept(count, effects, woven.misfits, base, sheet)
+    report.first_effects_are_kept(count, effects, woven.misfits, base, sheet)
   }
 
   woven

@@ -5,8 +5,8 @@ import ./src/bank
 import ./src/beam { is_drawn }
 import ./src/processor
 import ./src/promise
+import ./src/report
 import ./src/video
-import ./src/weaver
 
 // `Beam.run` lends its frame, and such a function can't have claims, so its claims are here.
 pub fn run_is_safe(edit beam: Beam, list: [Instruction], sheet: Sheet) {
@@ -81,7 +81,7 @@ pub fn picture_is_as_asked(
   sheet: Sheet,
   is_sheet_known: Bool,
 ) -> (List<Rgb>, List<beamfx.Misfit>) {
-  spec shown = weaver.accepted(effects, result.1)
+  spec shown = report.accepted(effects, result.1)
   claim result.0.size == beamfx.width * beamfx.height
   claim every pixel: Pixel {
     result.0[pixel] == sheet.color_at(promise.requested(shown, base, pixel), pixel)
@@ -90,7 +90,7 @@ pub fn picture_is_as_asked(
   woven_for: read Sheet? = if is_sheet_known { sheet } else { none }
   woven = beamfx.weave_what_fits(effects, base, woven_for)
   spec start = beam.registers
-  spec kept = weaver.accepted(effects, woven.misfits)
+  spec kept = report.accepted(effects, woven.misfits)
   frame = copy beam.run(woven.list, sheet)
   prove every pixel: Pixel {
     frame[pixel] == sheet.color_at(promise.requested(kept, base, pixel), pixel)

@@ -1,4 +1,4 @@
-// What stops some effects from fitting, which later effects might clear it, and how it's reported.
+// Which later effects might clear a stretch that is overloaded.
 
 part of weaver
 
@@ -26,33 +26,6 @@ spec fn is_untouched_by(asked: Request, stretch: Stretch, effects: [Effect]) -> 
             track.covers(asked.held[setting.register()].spans, setting, pixel)
           }
         }
-    }
-  }
-}
-
-fn explain(obstacle: Obstacle, effects: [Effect], index: Size, kept: [Size]) -> Misfit {
-  require index < effects.size
-  claim result.index == index and result.name == effects[index].name
-  claim 0 <= result.line < bus.height
-
-  name = effects[index].name
-  match obstacle {
-    :clash(Clash { register, pixel }) => {
-      rival = kept.first_where(other => effects[other].asks_for(register, pixel)) else index
-      Misfit { index, name, line: pixel / bus.width, reason: :clash(effects[rival].name) }
-    }
-    :stuck(stuck) => {
-      stretch = stuck.stretch
-
-      // Every line of the picture has turns before its first pixel, so the last turn that would
-      // have been in time is on the same line as the pixel that needed the write.
-      line = bus.position_of(stretch.deadline - 1).line
-      Misfit {
-        index,
-        name,
-        line,
-        reason: if stretch.start == stretch.deadline { :between_slots } else { :bus_full },
-      }
     }
   }
 }

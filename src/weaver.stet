@@ -9,65 +9,11 @@ import ./instructions { Instruction }
 import ./plan { Draft, Obstacle, Plan, Stuck, blocks, effects_of, is_sound_start, joined }
 import ./processor
 import ./promise { no_run_fits }
-import ./request { Clash, Request, ask_the_same, do_the_same, have_clash }
+import ./report { Misfit, Woven, accepted, are_named, had_to_go }
+import ./request { Request, ask_the_same, do_the_same, have_clash }
 import ./schedule { Booking, Job, Stretch }
 import ./track { Track }
 import ./video { Register, Registers, Setting, Sheet }
-
-pub type Reason =
-  | clash(Text)    // The named effect, which may be the same one, asks for another value there.
-  | between_slots  // A value has to change between two pixels that have no free slot between them.
-  | bus_full       // More writes are due than there are free slots for.
-
-// An effect that was left out. `index` is its place among the effects, since names may repeat.
-pub data Misfit { index: Size, name: Text, line: Int, reason: Reason }
-
-pub Misfit is Shown {
-  fn text(self) -> Text {
-    why = match @reason {
-      :clash(other) => "{other} asks for another value in the same register"
-      :between_slots => "a register would have to change where the bus has no free slot"
-      :bus_full => "there aren't enough free bus slots"
-    }
-
-    "{@name} doesn't fit on line {@line}: {why}"
-  }
-}
-
-pub data Woven { list: List<Instruction>, misfits: List<Misfit> }
-
-// The effects that aren't among the misfits.
-pub spec fn accepted(effects: [Effect], misfits: [Misfit]) -> [Effect] {
-  claim if misfits.is_empty() { result == effects }
-
-  last = effects.last() else return []
-  earlier = accepted(effects[..effects.size - 1], misfits)
-  if misfits.any(misfit => misfit.index == effects.size - 1) { earlier } else { earlier + [last] }
-}
-
-// The misfits are in order, and each has the name of its effect and a line of the screen.
-pub spec fn are_named(misfits: [Misfit], effects: [Effect]) -> Bool {
-  every j, misfit in misfits {
-    misfit.index < effects.size
-      and misfit.name == effects[misfit.index].name
-      and 0 <= misfit.line < bus.height
-      and every i in 0..j { misfits[i].index < misfit.index }
-  }
-}
-
-// No list could show this effect beside the accepted ones that come before it, either alone or in a
-// run with any number of the effects that follow it.
-pub spec fn had_to_go(
-  index: Size,
-  effects: [Effect],
-  misfits: [Misfit],
-  base: Registers,
-  sheet: read Sheet?,
-) -> Bool {
-  index < effects.size and every end in index + 1..=effects.size {
-    not promise.can_fit(accepted(effects[..index], misfits) + effects[index..end], base, sheet)
-  }
-}
 
 // Adds the effects to a plan in order, a run at a time. One is left out only if no run that begins
 // with it fits beside those that were kept before it.
@@ -101,11 +47,11 @@ pub fn weave_what_fits(effects: [Effect], base: Registers, sheet: read Sheet?) -
       base,
       sheet,
     ) catch obstacle {
-      misfit = explain(obstacle, effects, index, kept)
+      misfit = report.explain(obstacle, effects, index, kept)
       prove every i in 0..index + 1 {
         accepted(effects[..i], misfits + [misfit]) == accepted(effects[..i], misfits)
       } by {
-        later_misfit_changes_nothing(effects[..i], misfits, misfit)
+        report.later_misfit_changes_nothing(effects[..i], misfits, misfit)
       }
 
       prove every end in index + 1..=effects.size {
@@ -118,7 +64,7 @@ pub fn weave_what_fits(effects: [Effect], base: Registers, sheet: read Sheet?) -
       continue
     }
 
-    proof batch_is_accepted(effects[..index + count], misfits, index)
+    proof report.batch_is_accepted(effects[..index + count], misfits, index)
     planned = longer
     for i in 0..count { kept.push(index + i) }
     index += count

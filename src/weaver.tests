@@ -2,6 +2,7 @@ import random
 import ./effect { Area, Hold }
 import ./plain_console
 import ./plain_weaver { Verdict }
+import ./report { Reason }
 import ./samples
 import /tests/helpers { holding, layering }
 
@@ -136,7 +137,7 @@ fn check_batches(scene: Scene) {
     }
 
     _ = Plan(none, (kept + [index]).map(i => effects[i]), base, sheet) catch obstacle {
-      expected.push(explain(obstacle, effects, index, kept))
+      expected.push(report.explain(obstacle, effects, index, kept))
     }
   }
 
@@ -198,7 +199,7 @@ fn misfits_after_every_run(scene: Scene) -> List<Misfit> {
     }
 
     if end == index and alone is some(obstacle) {
-      misfits.push(explain(obstacle, effects, index, kept))
+      misfits.push(report.explain(obstacle, effects, index, kept))
     }
 
     for i in index..end { kept.push(i) }
