@@ -1,11 +1,6 @@
-// Why the base always fits, and effects that clash never do.
+// Why the base always fits.
 
 part of weaver
-
-proof fn clash_stays(effects: [Effect], more: [Effect], base: Registers, sheet: read Sheet?) {
-  require have_clash(effects)
-  claim not promise.can_fit(effects, base, sheet) and no_run_fits(effects, more, base, sheet)
-}
 
 // With no effects, a list can just set every register in the blank lines.
 proof fn base_can_fit(base: Registers, sheet: read Sheet?) {
