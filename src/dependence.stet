@@ -187,8 +187,8 @@ simd fn mark(registers: Registers, sheet: read Sheet?, start: Edge, end: Edge, e
 
 // Lists the writes that a register needs, and no others. Each one's window opens after the last
 // pixel that depends on the old value, and closes at the first that depends on the new one. Nothing
-// is assumed about what the register holds when the frame begins.
-internal fn Dependence.jobs(self, track: Track, base: Setting) -> List<Job> {
+// is assumed about what the register holds when the frame begins. It's inline for speed.
+internal inline fn Dependence.jobs(self, track: Track, base: Setting) -> List<Job> {
   proved require track.is_for(base.register())
   claim @are_enough(result, track, base)
   claim @are_needed(result, track, base)

@@ -110,13 +110,7 @@ internal fn Plan.new(
   claim if succeeds { result.is_for(all, base, sheet) }
   claim if fails obstacle { obstacle.stops(all, base, sheet) }
 
-  draft = match earlier {
-    some(known) => known.extended(effects, base, sheet)
-    none => Draft(Request.empty().extended(effects, base).0, base, sheet)
-  } catch clash {
-    fail :clash(clash)
-  }
-
+  draft = draft_after(earlier, effects, base, sheet) catch clash { fail :clash(clash) }
   bookings = book_all(draft.jobs) catch stretch {
     proof too_many_jobs_stop_every_list(draft, stretch, base, sheet)
     fail :stuck(Stuck { draft, stretch })
@@ -125,16 +119,49 @@ internal fn Plan.new(
   Plan { draft, bookings }
 }
 
+// Makes the draft that `Plan.new` books.
+fn draft_after(
+  earlier: read Draft?,
+  effects: [Effect],
+  base: Registers,
+  sheet: read Sheet?,
+) -> Draft fails Clash {
+  spec all = effects_of(earlier) + effects
+
+  proved require is_sound_start(earlier, base, sheet)
+  claim if succeeds { result.asked.effects == all and result.is_sound(base, sheet) }
+  claim if fails { have_clash(all) }
+
+  if earlier is some(known) { return known.extended(effects, base, sheet) }
+  (asked, _) = Request.empty().extended(effects, base)
+  Draft(asked, base, sheet)
+}
+
 internal fn Draft.new(take asked: Request, base: Registers, sheet: read Sheet?) -> Draft {
   proved require asked.is_sound(base)
-  claim identical(result.asked, old asked) and result.is_sound(base, sheet)
+  claim result.asked.effects == (old asked).effects and result.is_sound(base, sheet)
 
-  dependence = Frozen.of(Dependence(asked.tracks, base, sheet))
-  jobs = List.filled_by(video.register_count, register => {
-    Frozen.of(dependence.jobs(asked.tracks[register], base.get(register)))
-  })
+  dependence = Dependence(asked.tracks, base, sheet)
+  jobs = jobs_by_register(dependence, asked.tracks, base)
+  Draft { asked, dependence: Frozen.of(dependence), jobs }
+}
 
-  Draft { asked, dependence, jobs }
+// This is a function of its own, since the prover can't follow it inside `Draft.new`.
+fn jobs_by_register(
+  dependence: Dependence,
+  tracks: [Frozen<Track>],
+  base: Registers,
+) -> List<Frozen<List<Job>>> {
+  proved require track.are_by_register(tracks)
+  claim result.size == video.register_count and every register: Register {
+    dependence.are_enough(result[register], tracks[register], base.get(register))
+      and dependence.are_needed(result[register], tracks[register], base.get(register))
+  }
+
+  List.filled_by(
+    video.register_count,
+    register => Frozen.of(dependence.jobs(tracks[register], base.get(register))),
+  )
 }
 
 // Adds some effects, and shares the jobs of the registers that they leave alone.

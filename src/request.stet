@@ -89,7 +89,8 @@ internal fn Request.extended(self, effects: [Effect], base: Registers) -> (Reque
     track.are_asked(held[register].spans, @effects + effects, register)
   }
 
-  layers = (copy @layers) + new_layers
+  var layers = copy @layers
+  layers.extend(new_layers)
   prove layers == layers_of(@effects + effects)
   tracks = List.filled_by(video.register_count, register => {
     // A new hold goes beneath the old layers, so they all apply again.

@@ -132,7 +132,7 @@ fn Search.shortest_hopeful_run(
   }
 
   whole = stuck.draft.asked
-  proof runs_without_help_stay_stuck(whole, stuck.stretch, before, effects, 0, base, sheet)
+  proof runs_without_help_stay_stuck(whole, stuck.stretch, whole, effects, 0, base, sheet)
   var count = 1 + try find_help(whole, stuck.stretch, effects)
   var found = @first_stuck_strip(stuck, effects[..count], base, sheet)
   loop {
@@ -144,7 +144,7 @@ fn Search.shortest_hopeful_run(
     last = found else return count
     part = last.strip.draft.asked
     proof plan.too_many_jobs_stop_every_list(last.strip.draft, last.stretch, base, sheet)
-    proof runs_without_help_stay_stuck(part, last.stretch, before, effects, count, base, sheet)
+    proof runs_without_help_stay_stuck(part, last.stretch, whole, effects, count, base, sheet)
     tried = count
     count += 1 + try find_help(part, last.stretch, effects[count..])
     found = @next_stuck_strip(last, whole, effects[..count], tried, base, sheet)

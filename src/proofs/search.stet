@@ -2,17 +2,19 @@
 
 part of search
 
-// The request is stuck, and asks of the stretch what the first effects would with `count` of the
-// others. Longer runs are then stuck too, until one has help.
+// The request is stuck, and asks of the stretch what `whole` would with `count` of the others.
+// Longer runs are then stuck too, until one has help.
 proof fn runs_without_help_stay_stuck(
   asked: Request,
   stretch: Stretch,
-  first: [Effect],
+  whole: Request,
   others: [Effect],
   count: Size,
   base: Registers,
   sheet: read Sheet?,
 ) {
+  spec first = whole.effects
+
   require count <= others.size, no_run_fits(first, others[..max(count - 1, 0)], base, sheet)
   require asked.is_sound(base), blocks(stretch, asked.effects, base, sheet)
   require every pixel: Pixel {
