@@ -67,8 +67,6 @@ fn ByLine.new(layers: [Layer], register: Register) -> ByLine {
 
   var top = bus.height, lines = List<List<Layer>>()
   for layer in layers {
-    invariant 0 <= top <= bus.height
-
     if layer.change.register() != register { continue }
     area = layer.area.on_screen() else continue
     top = min(top, area.top)

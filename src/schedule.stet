@@ -209,6 +209,7 @@ fn latest_starts(jobs: [Job]) -> List<TurnCount> {
 
   var starts = List.filled(jobs.size, TurnCount(0)), taken = TurnSet {}, start = bus.turn_count
   for i, job in reverse jobs {
+    // No turn before `start` has been taken.
     invariant every turn in 0..start { not taken.has(turn) }
 
     // Each job that's been seen has taken a turn before its deadline.

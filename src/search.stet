@@ -12,7 +12,7 @@ import ./bus { Pixel, Row, Rows }
 import ./effect { Effect, after_layers, layers_of }
 import ./plan { Draft, Obstacle, Plan, Stuck, blocks, effects_of, is_sound_start }
 import ./promise { no_run_fits }
-import ./request { Request, ask_the_same, have_clash }
+import ./request { Request, ask_the_same }
 import ./schedule { Stretch }
 import ./strip { Strip, is_within, rows_of }
 import ./track
@@ -97,10 +97,7 @@ fn Search.longer_run(
       and no_run_fits(kept, effects[..count - 1], base, sheet)
 
     // Nothing clears a clash.
-    :stuck(stuck) = obstacle else {
-      proof clash_stays(kept + effects[..count], effects[count..], base, sheet)
-      return none
-    }
+    :stuck(stuck) = obstacle else return none
 
     tried = count
     count += try @shortest_hopeful_run(stuck, effects[count..], base, sheet)
@@ -137,6 +134,8 @@ fn Search.shortest_hopeful_run(
   var found = @first_stuck_strip(stuck, effects[..count], base, sheet)
   loop {
     decreases effects.size - count
+
+    // Every shorter run has been ruled out.
     invariant 1 <= count <= effects.size and no_run_fits(before, effects[..count - 1], base, sheet)
     invariant if found is some(each) { each.rules_out(before + effects[..count], base, sheet) }
 

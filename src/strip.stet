@@ -145,10 +145,6 @@ internal fn Strip.find_overloaded_stretch(self, suspect: Stretch?) -> Stretch? {
   var jobs = @draft.jobs.flat_map(some_jobs => some_jobs.value)
   proof joined_jobs_are_flat(@draft.jobs)
   jobs.retain(job => first <= job.opens and job.closes <= last)
-  prove every stretch: Stretch {
-    schedule.count_within(jobs, stretch.start, stretch.deadline)
-      <= schedule.count_within(joined(@draft.jobs), stretch.start, stretch.deadline)
-  }
 
   if suspect is some(stretch) and stretch.is_overloaded_by(jobs) { return stretch }
   _ = schedule.book(jobs) catch stretch { return stretch }

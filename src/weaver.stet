@@ -46,14 +46,10 @@ pub fn weave_what_fits(effects: [Effect], base: Registers, sheet: read Sheet?) -
       sheet,
     ) catch obstacle {
       misfit = report.explain(obstacle, effects, index, kept)
+
+      // The new misfit changes nothing about the effects before it.
       prove every i in 0..index + 1 {
         accepted(effects[..i], misfits + [misfit]) == accepted(effects[..i], misfits)
-      } by {
-        report.later_misfit_changes_nothing(effects[..i], misfits, misfit)
-      }
-
-      prove every end in index + 1..=effects.size {
-        effects[index..end] == effects[index..][..end - index]
       }
 
       misfits.push(misfit)

@@ -2,11 +2,6 @@
 
 part of report
 
-pub proof fn later_misfit_changes_nothing(effects: [Effect], misfits: [Misfit], later: Misfit) {
-  require later.index >= effects.size
-  claim accepted(effects, misfits + [later]) == accepted(effects, misfits)
-}
-
 pub proof fn batch_is_accepted(effects: [Effect], misfits: [Misfit], start: Size) {
   require start <= effects.size, every misfit in misfits { misfit.index < start }
   claim accepted(effects, misfits) == accepted(effects[..start], misfits) + effects[start..]

@@ -139,11 +139,5 @@ pub proof fn part_stands_for_whole(part: Request, whole: Request, rows: Rows, ba
       rows,
       base.get(register),
     )
-    track.part_has_same_settings(
-      part.tracks[register],
-      whole.tracks[register],
-      rows,
-      base.get(register),
-    )
   }
 }

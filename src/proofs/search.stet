@@ -85,8 +85,3 @@ proof fn untouched_stretch_stays_stuck(
     }
   }
 }
-
-proof fn clash_stays(effects: [Effect], more: [Effect], base: Registers, sheet: read Sheet?) {
-  require have_clash(effects)
-  claim not promise.can_fit(effects, base, sheet) and no_run_fits(effects, more, base, sheet)
-}
