@@ -141,27 +141,19 @@ internal fn Draft.new(take asked: Request, base: Registers, sheet: read Sheet?) 
   proved require asked.is_sound(base)
   claim result.asked.effects == (old asked).effects and result.is_sound(base, sheet)
 
-  dependence = Dependence(asked.tracks, base, sheet)
-  jobs = jobs_by_register(dependence, asked.tracks, base)
-  Draft { asked, dependence: Frozen.of(dependence), jobs }
-}
+  dependence = Frozen.of(Dependence(asked.tracks, base, sheet))
+  var jobs = List<Frozen<List<Job>>>()
+  jobs.reserve(video.register_count)
+  for register in 0..video.register_count {
+    invariant jobs.size == register and every done in 0..register {
+      dependence.are_enough(jobs[done], asked.tracks[done], base.get(done))
+        and dependence.are_needed(jobs[done], asked.tracks[done], base.get(done))
+    }
 
-// This is a function of its own, since the prover can't follow it inside `Draft.new`.
-fn jobs_by_register(
-  dependence: Dependence,
-  tracks: [Frozen<Track>],
-  base: Registers,
-) -> List<Frozen<List<Job>>> {
-  proved require track.are_by_register(tracks)
-  claim result.size == video.register_count and every register: Register {
-    dependence.are_enough(result[register], tracks[register], base.get(register))
-      and dependence.are_needed(result[register], tracks[register], base.get(register))
+    jobs.push(Frozen.of(dependence.jobs(asked.tracks[register], base.get(register))))
   }
 
-  List.filled_by(
-    video.register_count,
-    register => Frozen.of(dependence.jobs(tracks[register], base.get(register))),
-  )
+  Draft { asked, dependence, jobs }
 }
 
 // Adds some effects, and shares the jobs of the registers that they leave alone.
